@@ -1,0 +1,34 @@
+// The shape that every yard has: rows of plants inside a fence, with a gate at one corner.
+
+pub const row_count = 8
+pub const plants_per_row = 24
+
+// Rows run from west to east, and row 0 is the northernmost.
+pub type Row = Int where 0 <= it < row_count
+pub type Place = Int where 0 <= it < plants_per_row
+pub data Plant { row: Row, place: Place }
+
+pub const gate = Plant { row: row_count - 1, place: 0 }
+
+pub table Direction | rows: Int | places: Int {
+  north             | -1        | 0
+  south             | 1         | 0
+  west              | 0         | -1
+  east              | 0         | 1
+}
+
+// Returns none where the fence is in the way.
+pub fn Plant.neighbor(self, direction: Direction) -> Plant? {
+  row = try Row.of(@row + direction.rows)
+  place = try Place.of(@place + direction.places)
+  Plant { row, place }
+}
+
+pub fn all_plants() -> List<Plant> {
+  var plants = List<Plant>()
+  for row in 0..row_count {
+    for place in 0..plants_per_row { plants.push(Plant { row, place }) }
+  }
+
+  plants
+}

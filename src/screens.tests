@@ -1,0 +1,16 @@
+// Helpers that run the screens with no terminal.
+import extra/term_ui as ui
+import ./app { App }
+import ./view
+
+pub const up = "\x1b[A"
+pub const down = "\x1b[B"
+pub const right = "\x1b[C"
+pub const left = "\x1b[D"
+
+// Types the keys, and returns the text that's then on the screen.
+pub fn press(edit state: App, keys: Str, size: (Int, Int) = (80, 24)) -> Text {
+  var session = ui.Session.new(size)
+  session.send_keys(keys)
+  session.render((edit provider) => with ui.View = edit provider { view.show(edit state) }).text()
+}

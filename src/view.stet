@@ -1,0 +1,23 @@
+// Centers the current screen in the terminal, and handles the keys that work everywhere.
+import extra/term_ui as ui
+import ./app { App }
+import ./walk_view
+
+const screen_width = 80
+const screen_height = 24
+
+// This runs again after every key, so the screens change the state only inside a key's handler.
+pub fn show(edit state: App) {
+  ui.with_size((columns, rows) => {
+    if columns < screen_width or rows < screen_height {
+      ui.text(
+        "Please enlarge the terminal to {screen_width} by {screen_height}, or press q to quit."
+      )
+    } else {
+      margins = ((columns - screen_width) / 2, (rows - screen_height) / 2)
+      ui.column(height: :fill, padding: margins, () => walk_view.show(edit state))
+    }
+  })
+
+  if ui.is_pressed(:char('q')) { ui.quit() }
+}

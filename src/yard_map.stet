@@ -1,0 +1,50 @@
+// Draws the yard from above. Plants are two cells apart, which leaves room for a route between
+// them.
+import extra/tui { Frame, Style }
+import ./layout { Plant, all_plants, gate, plants_per_row, row_count }
+import ./palette
+import ./visit { Visit }
+
+pub const width = 2 * plants_per_row + 3
+pub const height = 2 * row_count + 1
+
+const fence_style = Style { color: :numbered(137) }
+const plant_style = Style { color: :numbered(28) }
+const route_style = Style { color: :cyan }
+const scout_style = Style { bold: true, reverse: true }
+
+// Shows what the scout knows while she walks.
+pub fn draw_visit(edit frame: Frame, visit: Visit) {
+  draw_fence(edit frame)
+  for plant in all_plants() { put_at(edit frame, plant, "♣", plant_style) }
+  draw_route(edit frame, visit.route)
+  put_at(edit frame, visit.position, "@", scout_style)
+}
+
+fn cell_of(plant: Plant) -> (Int, Int) { (2 * plant.place + 2, 2 * plant.row + 1) }
+
+fn put_at(edit frame: Frame, plant: Plant, mark: Str, style: Style) {
+  (column, line) = cell_of(plant)
+  frame.put(column, line, mark, style)
+}
+
+fn draw_fence(edit frame: Frame) {
+  rail = "─".repeat(width - 2)
+  frame.put(0, 0, "┌{rail}┐", fence_style)
+  frame.put(0, height - 1, "└{rail}┘", fence_style)
+  for line in 1..height - 1 {
+    frame.put(0, line, "│", fence_style)
+    frame.put(width - 1, line, "│", fence_style)
+  }
+
+  frame.put(cell_of(gate).0 - 1, height - 1, " gate ", palette.strong)
+}
+
+fn draw_route(edit frame: Frame, route: [Plant]) {
+  for step in 1..route.size {
+    from = cell_of(route[step - 1])
+    to = cell_of(route[step])
+    mark = if from.1 == to.1 { "─" } else { "│" }
+    frame.put((from.0 + to.0) / 2, (from.1 + to.1) / 2, mark, route_style)
+  }
+}
