@@ -32,3 +32,27 @@ pub fn all_plants() -> List<Plant> {
 
   plants
 }
+
+// A scout can reach this many leaves on each plant.
+pub const leaves_per_plant = 4
+pub const leaf_count = row_count * plants_per_row * leaves_per_plant
+
+pub type LeafNumber = Int where 1 <= it <= leaves_per_plant
+pub data Leaf { plant: Plant, number: LeafNumber }
+
+pub fn Plant.leaves(self) -> List<Leaf> {
+  var leaves = List<Leaf>()
+  for number in 1..=leaves_per_plant { leaves.push(Leaf { plant: self, number }) }
+  leaves
+}
+
+// Lists the leaves in the order of their `index`.
+pub fn all_leaves() -> List<Leaf> { all_plants().flat_map(plant => plant.leaves()) }
+
+pub fn Leaf.index(self) -> Size {
+  claim result < leaf_count
+
+  (@plant.row * plants_per_row + @plant.place) * leaves_per_plant + @number - 1
+}
+
+expect all_leaves().map(leaf => leaf.index()) == List.filled_by(leaf_count, index => index)

@@ -1,0 +1,120 @@
+// Grows yards with hidden patches of aphids and ladybugs.
+//
+// It first chooses what the yard should need, so that each answer is equally common, and then
+// scatters about the right number of insects. The review never sees that choice. It counts leaves.
+import random { Rng }
+import ./layout { Leaf, Plant, all_leaves, gate, leaf_count, plants_per_row, row_count }
+import ./tally { Insects }
+import ./threshold { Decision, Threshold }
+import ./yard { Yard }
+
+pub data Conditions {
+  patch_count: Int,
+  // About how many plants a patch reaches from its center.
+  patch_radius: F64,
+  // The chance that the plants by the gate are made unlike the rest of the yard.
+  misleading_gate_chance: F64,
+}
+
+data Patch { center: Plant, radius: F64, strength: F64 }
+
+// How thickly insects settle outside the patches, where the center of a usual patch is 1.
+const aphid_background = 0.06
+const ladybug_background = 0.15
+
+// A patch whose center is this many plants along the row from the gate doesn't reach the gate.
+const clear_of_gate = 10
+
+pub fn grow(edit rng: Rng, conditions: Conditions, threshold: Threshold) -> Yard {
+  need = Decision.all[rng.below(Decision.all.size)]
+  is_gate_misleading = rng.chance(conditions.misleading_gate_chance)
+  colonies = aphid_patches(edit rng, conditions, need, is_gate_misleading)
+  hunters = colonies.map(colony => ladybug_patch(edit rng, colony))
+
+  (aphid_total, ladybug_total) = totals(edit rng, need, threshold)
+  aphids = scatter(edit rng, aphid_total, colonies, aphid_background)
+  ladybugs = scatter(edit rng, ladybug_total, hunters, ladybug_background)
+  Yard.filled_by(leaf => Insects { aphids: aphids[leaf.index()], ladybugs: ladybugs[leaf.index()] })
+}
+
+// The totals stay well clear of the threshold, so that a careful sample can usually tell.
+fn totals(edit rng: Rng, need: Decision, threshold: Threshold) -> (F64, F64) {
+  aphid_share = if need == :wait {
+    between(edit rng, 0.4, 0.75)
+  } else {
+    between(edit rng, 1.3, 1.9)
+  }
+
+  ladybug_share = match need {
+    :treat => between(edit rng, 0.15, 0.55)
+    :wait => between(edit rng, 0.15, 2.0)
+    :come_back => between(edit rng, 1.6, 2.4)
+  }
+
+  aphids = aphid_share * F64(threshold.aphids_per_leaf * leaf_count)
+  (aphids, ladybug_share * aphids / F64(threshold.aphids_per_ladybug))
+}
+
+// A misleading gate is infested in a yard that could be left, and clean in one that can't.
+fn aphid_patches(
+  edit rng: Rng,
+  conditions: Conditions,
+  need: Decision,
+  is_gate_misleading: Bool,
+) -> List<Patch> {
+  first_place = if is_gate_misleading { clear_of_gate } else { 0 }
+  var patches = List<Patch>()
+  for _ in 0..conditions.patch_count {
+    center = Plant {
+      row: rng.below(row_count),
+      place: rng.between(first_place, plants_per_row - 1),
+    }
+
+    radius = conditions.patch_radius * between(edit rng, 0.8, 1.2)
+    patches.push(Patch { center, radius, strength: between(edit rng, 0.6, 1.4) })
+  }
+
+  if is_gate_misleading and need == :wait {
+    // It has to stand out however large the others are.
+    others = patches.sum(patch => patch.strength * patch.radius * patch.radius)
+    patches.push(Patch { center: gate, radius: 5.0, strength: others / 30.0 })
+  }
+
+  patches
+}
+
+// Ladybugs gather where there are aphids, but roam farther, and find some colonies before others.
+fn ladybug_patch(edit rng: Rng, colony: Patch) -> Patch {
+  Patch {
+    ..colony,
+    radius: colony.radius * 1.3,
+    strength: colony.strength * between(edit rng, 0.3, 1.7),
+  }
+}
+
+// Shares about `total` insects among the leaves, and returns the counts by each leaf's index.
+fn scatter(edit rng: Rng, total: F64, patches: [Patch], background: F64) -> List<u16> {
+  weights =
+    all_leaves().map(leaf => appeal(leaf, patches, background) * between(edit rng, 0.4, 1.6))
+  per_weight = total / weights.sum()
+
+  // Rounding up or down by chance keeps the insects that are rarer than one to a leaf.
+  weights.map(weight => {
+    count = (weight * per_weight + rng.float()).floor().to_int() else panic("a weight is finite")
+    u16(count)
+  })
+}
+
+fn appeal(leaf: Leaf, patches: [Patch], background: F64) -> F64 {
+  background + patches.sum(patch => patch.density_at(leaf.plant))
+}
+
+// Falls smoothly to nothing at the patch's radius. Rows are farther apart than the plants in one.
+fn Patch.density_at(self, plant: Plant) -> F64 {
+  along = F64(plant.place - @center.place)
+  across = 1.4 * F64(plant.row - @center.row)
+  closeness = 1.0 - (along * along + across * across) / (@radius * @radius)
+  if closeness > 0.0 { @strength * closeness * closeness } else { 0.0 }
+}
+
+fn between(edit rng: Rng, low: F64, high: F64) -> F64 { low + (high - low) * rng.float() }

@@ -1,0 +1,19 @@
+// The truth about a yard: the insects on each of its leaves. A Yard never changes once it's made.
+import ./layout { Leaf, all_leaves, leaf_count }
+import ./tally { Insects, Tally }
+
+pub type Yard { pub readonly counts: List<Insects> } where counts.size == leaf_count
+
+pub fn Yard.filled_by(insects_on: fn(Leaf) -> Insects) -> Yard {
+  Yard { counts: all_leaves().map(leaf => insects_on(leaf)) }
+}
+
+pub fn Yard.insects_on(self, leaf: Leaf) -> Insects { @counts[leaf.index()] }
+
+pub fn Yard.truth(self) -> Tally { Tally.from_counts(@counts) }
+
+test "each leaf has its own insects, and the truth adds up all of them" {
+  yard = Yard.filled_by(leaf => Insects { aphids: u16(leaf.index()), ladybugs: u16(leaf.number) })
+  expect all_leaves().all(leaf => yard.insects_on(leaf).aphids == leaf.index())
+  expect yard.truth() == Tally { leaves: 768, aphids: 767 * 768 / 2, ladybugs: 192 * 10 }
+}
