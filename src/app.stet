@@ -1,15 +1,14 @@
-// The state of the trainer, and what the learner can do to it. Nothing here draws.
-import ./layout { Direction }
-import ./visit { Refusal, Visit }
+// The state of the trainer, and how it moves from screen to screen. Nothing here draws.
+import ./exercise { Exercise }
+import ./outing { Outing }
 
-// What came of her last action.
-pub type Notice = arrived | walked | refused(Refusal)
+pub type Screen = menu | walking(Outing)
+pub data App { screen: Screen = :menu, exercise: Exercise = :first_walk, next_yard_number: Int }
 
-pub data App { visit: Visit, notice: Notice = :arrived }
+pub fn App.new(first_yard_number: Int) -> App { App { next_yard_number: first_yard_number } }
 
-pub fn App.new() -> App { App { visit: Visit.new(15m) } }
-
-pub fn App.walk(edit self, direction: Direction) {
-  @notice = :walked
-  @visit.walk(direction) catch refusal { @notice = :refused(refusal) }
+// Begins the chosen exercise in a yard that she hasn't seen.
+pub fn App.start(edit self) {
+  @screen = :walking(Outing.new(@exercise, @next_yard_number))
+  @next_yard_number += 1
 }

@@ -10,7 +10,14 @@ import ./app { App }
 import ./view
 
 // Trains a crop scout to sample a hop yard for aphids.
-data Options is cli.Cli {}
+data Options {
+  yard: u32?,  // start with yard number N, and not one that's chosen at random
+}
+
+Options is cli.Cli { yard as "--yard N" }
+
+// A yard that's chosen at random has a number that's short enough to read out.
+const random_yard_count = 100_000
 
 // How long the program has to finish after a signal such as SIGTERM.
 const time_to_stop = 5s
@@ -31,8 +38,14 @@ fn run_on_screen(edit app: App) -> ui.Ending {
 }
 
 fn main() -> u8 {
-  _ = cli.read<Options>("hopyard") catch e { return cli.report(e) }
-  var app = App.new()
+  options = cli.read<Options>("hopyard") catch e { return cli.report(e) }
+  first_yard_number = if options.yard is some(number) {
+    Int(number)
+  } else {
+    Random.below(random_yard_count)
+  }
+
+  var app = App.new(first_yard_number)
   ending = run_on_screen(edit app) catch e {
     return io.report(1, "hopyard: can't use the terminal: {e}")
   }

@@ -3,6 +3,7 @@ import extra/term_ui as ui
 import ./app { App }
 import ./view
 
+pub const enter = "\r"
 pub const up = "\x1b[A"
 pub const down = "\x1b[B"
 pub const right = "\x1b[C"

@@ -1,6 +1,7 @@
 // Centers the current screen in the terminal, and handles the keys that work everywhere.
 import extra/term_ui as ui
 import ./app { App }
+import ./menu_view
 import ./walk_view
 
 const screen_width = 80
@@ -15,9 +16,16 @@ pub fn show(edit state: App) {
       )
     } else {
       margins = ((columns - screen_width) / 2, (rows - screen_height) / 2)
-      ui.column(height: :fill, padding: margins, () => walk_view.show(edit state))
+      ui.column(height: :fill, padding: margins, () => show_screen(edit state))
     }
   })
 
   if ui.is_pressed(:char('q')) { ui.quit() }
+}
+
+fn show_screen(edit state: App) {
+  match edit state.screen {
+    :menu => menu_view.show(edit state)
+    :walking(current) => walk_view.show(edit current)
+  }
 }

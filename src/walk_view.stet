@@ -1,10 +1,10 @@
 // The screen on which she walks the yard.
 import extra/term_ui as ui
 import extra/tui { Key }
-import ./app { App, Notice }
 import ./layout { Direction }
+import ./outing { Notice, Outing }
 import ./palette
-import ./visit { Visit }
+import ./wording { clock }
 import ./yard_map
 
 table keys_for(direction: Direction) -> [Key; 2] {
@@ -14,32 +14,33 @@ table keys_for(direction: Direction) -> [Key; 2] {
   :east  => [:right, :char('l')]
 }
 
-pub fn show(edit state: App) {
-  title_line(state.visit)
+pub fn show(edit current: Outing) {
+  title_line(current)
   ui.canvas(width: :fixed(yard_map.width), height: :fixed(yard_map.height), (edit frame) => {
-    yard_map.draw_visit(edit frame, state.visit)
+    yard_map.draw_visit(edit frame, current.visit)
   })
 
-  notice_line(state.notice)
+  notice_line(current.notice)
   ui.spacer()
+  wording.show_threshold(current.exercise.threshold())
   ui.label("arrows walk  q quit", style: palette.faint)
 
   for direction in Direction.all {
     for key in keys_for(direction) {
-      if ui.is_pressed(key) { state.walk(direction) }
+      if ui.is_pressed(key) { current.walk(direction) }
     }
   }
 }
 
-fn title_line(visit: Visit) {
+fn title_line(current: Outing) {
+  title = "{current.exercise.title}, yard {current.yard_number}"
+  time_left = current.visit.time_left
   ui.row(gap: 1, () => {
-    ui.label("Scouting the Hop Yard", style: palette.heading, width: :fixed(yard_map.width))
-    ui.label("{clock(visit.time_left)} left", style: palette.strong, width: :fixed(10))
-    ui.progress_bar(visit.time_left.seconds(), visit.allowance.seconds())
+    ui.label(title, style: palette.heading, width: :fixed(yard_map.width))
+    ui.label("{clock(time_left)} left", style: palette.strong, width: :fixed(10))
+    ui.progress_bar(time_left.seconds(), current.visit.allowance.seconds())
   })
 }
-
-fn clock(time: Duration) -> Text { "{time.seconds() / 60}:{(time.seconds() % 60).zero_pad(2)}" }
 
 fn notice_line(notice: Notice) {
   match notice {

@@ -28,9 +28,11 @@ fn main() {
   :started(child) = exec.start(program, options) else panic("it didn't start")
   terminal = Exec.stream(child, :input) else panic("it has no terminal")
   var screen = tui.Pane.new(80, 24, 0)
-  wait_for(terminal, edit screen, "15:00 left")
+  wait_for(terminal, edit screen, "Exercises")
+  terminal.add("\r".bytes)
+  wait_for(terminal, edit screen, "18:00 left")
   terminal.add("l".bytes)
-  wait_for(terminal, edit screen, "14:55 left")
+  wait_for(terminal, edit screen, "17:55 left")
   terminal.add("q".bytes)
 
   // Read to the end, since it can't end while the terminal's buffer is full.
