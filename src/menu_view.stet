@@ -3,7 +3,7 @@ import extra/term_ui as ui
 import ./app { App }
 import ./exercise { Exercise, story }
 import ./palette
-import ./visit { time_across_row, time_along_row }
+import ./visit { time_across_row, time_along_row, time_per_leaf }
 import ./wording { clock }
 
 const introduction = """
@@ -38,7 +38,9 @@ fn exercise_list(edit state: App) {
 fn briefing(chosen: Exercise) {
   ui.column(() => {
     ui.text(story(chosen))
-    ui.text("A step takes {time_along_row} along a row or {time_across_row} across.")
+    ui.text(
+      "A step takes {time_along_row} along a row or {time_across_row} across, and a leaf takes {time_per_leaf}."
+    )
   })
 
   ui.column(() => {

@@ -1,5 +1,6 @@
 // Helpers that run the screens with no terminal.
 import extra/term_ui as ui
+import extra/tui { Frame }
 import ./app { App }
 import ./view
 
@@ -9,9 +10,14 @@ pub const down = "\x1b[B"
 pub const right = "\x1b[C"
 pub const left = "\x1b[D"
 
-// Types the keys, and returns the text that's then on the screen.
-pub fn press(edit state: App, keys: Str, size: (Int, Int) = (80, 24)) -> Text {
+// Types the keys, and returns what's then on the screen.
+pub fn draw(edit state: App, keys: Str, size: (Int, Int) = (80, 24)) -> Frame {
   var session = ui.Session.new(size)
   session.send_keys(keys)
-  session.render((edit provider) => with ui.View = edit provider { view.show(edit state) }).text()
+  session.render((edit provider) => with ui.View = edit provider { view.show(edit state) })
+}
+
+// The same, without the styles.
+pub fn press(edit state: App, keys: Str, size: (Int, Int) = (80, 24)) -> Text {
+  draw(edit state, keys, size).text()
 }

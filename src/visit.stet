@@ -1,24 +1,40 @@
-// One visit to a yard: where the scout has walked, and how much of her time is left.
-import ./layout { Direction, Plant, gate }
+// One visit to a yard: where the scout has walked, which leaves she has turned, and how much of her
+// time is left.
+import ./layout { Direction, Leaf, LeafNumber, Plant, gate }
+import ./tally { Insects, Tally }
+import ./yard { Yard }
 
 pub const time_along_row = 5s
 pub const time_across_row = 8s
+pub const time_per_leaf = 15s
 
 pub type Allowance = Duration where it >= 0s
 pub type Refusal = fence | out_of_time
 
+pub data Sample { leaf: Leaf, insects: Insects }
+
 pub type Visit {
+  // This is private, so that the screens can only show what she has sampled.
+  hidden: Yard,
   pub readonly allowance: Allowance,
   pub readonly time_left: Duration,
   pub readonly position: Plant,
   // Every plant that she has stood at, in order.
   pub readonly route: List<Plant>,
+  pub readonly samples: List<Sample> = [],
 }
   // She never spends more than her allowance.
   claim 0s <= @time_left <= @allowance
+  // What she wrote down is what's on the leaf, and no leaf is written down twice.
+  claim every sample in @samples { sample.insects == @hidden.insects_on(sample.leaf) }
+  claim every sample in @samples { @samples.count(other => other.leaf == sample.leaf) == 1 }
+  // Nothing that she does changes the insects or the allowance.
+  claim every method {
+    identical(@hidden, old @hidden) and @allowance == old @allowance
+  }
 
-pub fn Visit.new(allowance: Allowance) -> Visit {
-  Visit { allowance, time_left: allowance, position: gate, route: [gate] }
+pub fn Visit.new(take hidden: Yard, allowance: Allowance) -> Visit {
+  Visit { hidden, allowance, time_left: allowance, position: gate, route: [gate] }
 }
 
 pub fn step_time(direction: Direction) -> Duration {
@@ -36,12 +52,56 @@ pub fn Visit.walk(edit self, direction: Direction) {
     (old @position).neighbor(direction) == @position
       and @route == old @route + [@position]
       and @time_left == old @time_left - step_time(direction)
+      and @samples == old @samples
   }
 
   next = @position.neighbor(direction) else fail Refusal.fence
   @spend(step_time(direction))
   @position = next
   @route.push(next)
+}
+
+// Looks at a leaf of the plant where she stands. A second look takes as long as the first.
+pub fn Visit.turn_leaf(edit self, number: LeafNumber) -> Insects {
+  spec turned = Leaf { plant: (old @position), number }
+  claim succeeds == (time_per_leaf <= old @time_left)
+  claim if fails { identical(self, old self) }
+  claim @position == old @position and @route == old @route
+  claim if succeeds {
+    result == @hidden.insects_on(turned) and @time_left == old @time_left - time_per_leaf
+  }
+
+  claim if succeeds {
+    if (old @samples).any(sample => sample.leaf == turned) {
+      @samples == old @samples
+    } else {
+      @samples == old @samples + [Sample { leaf: turned, insects: result }]
+    }
+  }
+
+  @spend(time_per_leaf)
+  leaf = Leaf { plant: @position, number }
+  insects = @hidden.insects_on(leaf)
+  if @seen_on(leaf) is none { @samples.push(Sample { leaf, insects }) }
+  insects
+}
+
+// Returns none if she hasn't turned this leaf.
+pub fn Visit.seen_on(self, leaf: Leaf) -> Insects? {
+  @samples.first_where(sample => sample.leaf == leaf)?.insects
+}
+
+pub fn Visit.next_unturned_leaf(self) -> Leaf? {
+  @position.leaves().first_where(leaf => @seen_on(leaf) is none)
+}
+
+// Her estimate of the yard.
+pub fn Visit.tally(self) -> Tally {
+  claim result.leaves == @samples.size
+  claim result.aphids == @samples.sum(sample => Int(sample.insects.aphids))
+  claim result.ladybugs == @samples.sum(sample => Int(sample.insects.ladybugs))
+
+  Tally.from_counts(@samples.map(sample => sample.insects))
 }
 
 fn Visit.spend(edit self, time: Duration) {

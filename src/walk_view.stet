@@ -1,9 +1,11 @@
 // The screen on which she walks the yard.
 import extra/term_ui as ui
 import extra/tui { Key }
-import ./layout { Direction }
+import ./heat
+import ./layout { Direction, leaves_per_plant }
 import ./outing { Notice, Outing }
 import ./palette
+import ./tally { Tally }
 import ./wording { clock }
 import ./yard_map
 
@@ -15,20 +17,38 @@ table keys_for(direction: Direction) -> [Key; 2] {
 }
 
 pub fn show(edit current: Outing) {
+  threshold = current.exercise.threshold()
   title_line(current)
-  ui.canvas(width: :fixed(yard_map.width), height: :fixed(yard_map.height), (edit frame) => {
-    yard_map.draw_visit(edit frame, current.visit)
+  ui.row(height: :fixed(yard_map.height), gap: 1, () => {
+    ui.canvas(width: :fixed(yard_map.width), (edit frame) => {
+      yard_map.draw_visit(edit frame, current.visit, threshold)
+    })
+
+    ui.column(width: :fill, () => {
+      plant_at_hand(current)
+      ui.spacer()
+      notebook(current.visit.tally())
+    })
   })
 
-  notice_line(current.notice)
-  ui.spacer()
-  wording.show_threshold(current.exercise.threshold())
-  ui.label("arrows walk  q quit", style: palette.faint)
+  heat.show_legend(threshold)
 
+  notice_line(current.notice)
+  wording.show_threshold(threshold)
+  ui.label("arrows walk  Space next leaf  1-4 that leaf  q quit", style: palette.faint)
+  handle_keys(edit current)
+}
+
+fn handle_keys(edit current: Outing) {
   for direction in Direction.all {
     for key in keys_for(direction) {
       if ui.is_pressed(key) { current.walk(direction) }
     }
+  }
+
+  if ui.is_pressed(:char(' ')) { current.turn_next_leaf() }
+  for number in 1..=leaves_per_plant {
+    if ui.is_pressed(:char(Char(u8('0' + number)))) { current.turn_leaf(number) }
   }
 }
 
@@ -42,10 +62,31 @@ fn title_line(current: Outing) {
   })
 }
 
+fn plant_at_hand(current: Outing) {
+  plant = current.visit.position
+  ui.label("Row {plant.row + 1}, plant {plant.place + 1}", style: palette.strong)
+  for leaf in plant.leaves() {
+    if current.visit.seen_on(leaf) is some(counted) {
+      ui.label("{leaf.number} {wording.insects(counted)}")
+    } else {
+      ui.label("{leaf.number} not turned", style: palette.faint)
+    }
+  }
+}
+
+fn notebook(sampled: Tally) {
+  ui.label("Notebook: {sampled.leaves.with_noun("leaf", "leaves")}", style: palette.strong)
+  ui.label("{wording.average(sampled)} aphids a leaf")
+  ui.label(wording.ladybug_share(sampled))
+}
+
 fn notice_line(notice: Notice) {
   match notice {
     :arrived => ui.label("You're just inside the gate. The clock only runs when you act.")
     :walked => ui.label("")
+    :turned(sample) => ui.label("Leaf {sample.leaf.number} has {wording.insects(sample.insects)}.")
+    :turned_again(_) => ui.label("You've checked this leaf before. It still counts as one sample.")
+    :no_leaf_left => ui.label("You've turned every leaf that you can reach on this plant.")
     :refused(:fence) => ui.label("The fence is in the way.")
     :refused(:out_of_time) => ui.label("There's no time left for that.", style: palette.warning)
   }

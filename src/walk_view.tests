@@ -1,5 +1,9 @@
 import ./app { App }
-import ./screens { down, enter, left, press, right, up }
+import ./layout { Leaf }
+import ./screens { down, draw, enter, left, press, right, up }
+import ./tally { Insects }
+import ./visit { Visit }
+import ./yard { Yard }
 
 fn screen_after(keys: Str) -> Text {
   var state = App.new(1)
@@ -19,4 +23,43 @@ test "h, j, k and l work like the arrows" {
 test "she's told why she can't move" {
   expect screen_after(left).contains("The fence is in the way.")
   expect screen_after("lh".repeat(108) + "l").contains("There's no time left for that.")
+}
+
+fn app_in(hidden: Yard) -> App {
+  visit = Visit.new(hidden, 18m)
+  App {
+    screen: :walking(Outing { exercise: :first_walk, yard_number: 1, visit }),
+    next_yard_number: 2,
+  }
+}
+
+fn by_leaf_number(leaf: Leaf) -> Insects { Insects { aphids: u16(10 * leaf.number), ladybugs: 1 } }
+
+test "the notebook averages the leaves, and a second look doesn't change it" {
+  var state = app_in(Yard.filled_by(by_leaf_number))
+  expect press(edit state, "4").contains("4 40 aphids, 1 ladybug")
+  screen = press(edit state, " 44")
+  expect screen.contains("It still counts as one sample.") and screen.contains("17:00 left")
+  expect screen.contains("Notebook: 2 leaves") and screen.contains("25.0 aphids a leaf")
+  expect screen.contains("1 ladybug per 25 aphids")
+  expect press(edit state, right).contains("│ #─@ ♣")
+}
+
+test "Space turns each leaf once, and then spends no more time" {
+  var state = app_in(Yard.filled_by(by_leaf_number))
+  screen = press(edit state, "      ")
+  expect screen.contains("You've turned every leaf") and screen.contains("17:00 left")
+  expect screen.contains("Notebook: 4 leaves")
+}
+
+test "the screen gives away nothing about a leaf that she hasn't turned" (choices: List<u8>) {
+  keys =
+    choices.first_items(80).map(choice => ["h", "j", "k", "l", " ", "1", "3"][choice % 7]).join("")
+  var state = app_in(Yard.filled_by(by_leaf_number))
+  screen = draw(edit state, keys)
+  :walking(walked) = state.screen else panic("she's still walking")
+
+  swarming = Insects { aphids: 900, ladybugs: 90 }
+  var other = app_in(Yard.filled_by(leaf => walked.visit.seen_on(leaf) else swarming))
+  expect draw(edit other, keys).runs() == screen.runs()
 }

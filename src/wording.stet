@@ -2,9 +2,26 @@
 import extra/term_ui as ui
 import extra/tui { Run }
 import ./palette
+import ./tally { Insects, Tally }
 import ./threshold { Decision, Threshold }
 
 pub fn clock(time: Duration) -> Text { "{time.seconds() / 60}:{(time.seconds() % 60).zero_pad(2)}" }
+
+pub fn insects(counted: Insects) -> Text {
+  aphids = Int(counted.aphids).with_noun("aphid", "aphids")
+  "{aphids}, {Int(counted.ladybugs).with_noun("ladybug", "ladybugs")}"
+}
+
+pub fn average(counted: Tally) -> Text {
+  tenths = counted.average_tenths() else return "-"
+  "{tenths / 10}.{tenths % 10}"
+}
+
+pub fn ladybug_share(counted: Tally) -> Text {
+  share = counted.aphids_per_ladybug() else return "no ladybugs"
+  if share == 0 { return "ladybugs, and no aphids" }
+  "1 ladybug per {share.with_noun("aphid", "aphids")}"
+}
 
 pub fn reason_for(decision: Decision, threshold: Threshold) -> Text {
   aphids = threshold.aphids_per_leaf
@@ -27,3 +44,7 @@ pub fn show_threshold(threshold: Threshold) {
 }
 
 expect clock(10m + 5s) == "10:05"
+expect insects(Insects { aphids: 0, ladybugs: 1 }) == "0 aphids, 1 ladybug"
+expect average(Tally { leaves: 3, aphids: 2, ladybugs: 0 }) == "0.6"
+expect ladybug_share(Tally { leaves: 1, aphids: 41, ladybugs: 2 }) == "1 ladybug per 21 aphids"
+expect ladybug_share(Tally { leaves: 1, aphids: 0, ladybugs: 2 }) == "ladybugs, and no aphids"

@@ -2,7 +2,10 @@
 // them.
 import extra/tui { Frame, Style }
 import ./layout { Plant, all_plants, gate, plants_per_row, row_count }
+import ./heat
 import ./palette
+import ./tally { Tally }
+import ./threshold { Threshold }
 import ./visit { Visit }
 
 pub const width = 2 * plants_per_row + 3
@@ -14,10 +17,17 @@ const route_style = Style { color: :cyan }
 const scout_style = Style { bold: true, reverse: true }
 
 // Shows what the scout knows while she walks.
-pub fn draw_visit(edit frame: Frame, visit: Visit) {
+pub fn draw_visit(edit frame: Frame, visit: Visit, threshold: Threshold) {
   draw_fence(edit frame)
   for plant in all_plants() { put_at(edit frame, plant, "♣", plant_style) }
   draw_route(edit frame, visit.route)
+  for plant in all_plants() {
+    seen = Tally.from_counts(plant.leaves().filter_map(leaf => visit.seen_on(leaf)))
+    if heat.of(seen, threshold) is some(level) {
+      put_at(edit frame, plant, level.mark, level.style())
+    }
+  }
+
   put_at(edit frame, visit.position, "@", scout_style)
 }
 
