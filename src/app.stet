@@ -1,8 +1,10 @@
 // The state of the trainer, and how it moves from screen to screen. Nothing here draws.
 import ./exercise { Exercise }
 import ./outing { Outing }
+import ./review { Review }
+import ./threshold { Decision }
 
-pub type Screen = menu | walking(Outing)
+pub type Screen = menu | walking(Outing) | reviewing(Review)
 pub data App { screen: Screen = :menu, exercise: Exercise = :first_walk, next_yard_number: Int }
 
 pub fn App.new(first_yard_number: Int) -> App { App { next_yard_number: first_yard_number } }
@@ -11,4 +13,8 @@ pub fn App.new(first_yard_number: Int) -> App { App { next_yard_number: first_ya
 pub fn App.start(edit self) {
   @screen = :walking(Outing.new(@exercise, @next_yard_number))
   @next_yard_number += 1
+}
+
+pub fn App.recommend(edit self, decision: Decision) {
+  if @screen is :walking(ended) { @screen = :reviewing(Review.new(ended, decision)) }
 }

@@ -12,7 +12,13 @@ pub type Notice =
   | no_leaf_left
   | refused(Refusal)
 
-pub data Outing { exercise: Exercise, yard_number: Int, visit: Visit, notice: Notice = :arrived }
+pub data Outing {
+  exercise: Exercise,
+  yard_number: Int,
+  visit: Visit,
+  notice: Notice = :arrived,
+  is_deciding: Bool = false,
+}
 
 pub fn Outing.new(chosen: Exercise, yard_number: Int) -> Outing {
   Outing {

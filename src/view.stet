@@ -2,6 +2,7 @@
 import extra/term_ui as ui
 import ./app { App }
 import ./menu_view
+import ./review_view
 import ./walk_view
 
 const screen_width = 80
@@ -26,6 +27,13 @@ pub fn show(edit state: App) {
 fn show_screen(edit state: App) {
   match edit state.screen {
     :menu => menu_view.show(edit state)
-    :walking(current) => walk_view.show(edit current)
+    :walking(current) => if walk_view.show(edit current) is some(decision) {
+      state.recommend(decision)
+    }
+    :reviewing(shown) => {
+      review_view.show(shown)
+      if ui.is_pressed(:char('n')) { state.start() }
+      if ui.is_pressed(:char('m')) { state.screen = :menu }
+    }
   }
 }

@@ -95,6 +95,9 @@ pub fn Visit.next_unturned_leaf(self) -> Leaf? {
   @position.leaves().first_where(leaf => @seen_on(leaf) is none)
 }
 
+// package.stet says which modules may call this, and no screen of the walk is among them.
+pub fn Visit.true_yard(self) -> Yard { @hidden }
+
 // Her estimate of the yard.
 pub fn Visit.tally(self) -> Tally {
   claim result.leaves == @samples.size
@@ -103,6 +106,8 @@ pub fn Visit.tally(self) -> Tally {
 
   Tally.from_counts(@samples.map(sample => sample.insects))
 }
+
+pub fn Visit.has_time_for_leaf(self) -> Bool { @time_left >= time_per_leaf }
 
 fn Visit.spend(edit self, time: Duration) {
   require time >= 0s

@@ -6,6 +6,7 @@ import ./layout { Direction, leaves_per_plant }
 import ./outing { Notice, Outing }
 import ./palette
 import ./tally { Tally }
+import ./threshold { Decision }
 import ./wording { clock }
 import ./yard_map
 
@@ -16,7 +17,14 @@ table keys_for(direction: Direction) -> [Key; 2] {
   :east  => [:right, :char('l')]
 }
 
-pub fn show(edit current: Outing) {
+table key_for(decision: Decision) -> Char {
+  :treat     => 't'
+  :wait      => 'w'
+  :come_back => 'r'
+}
+
+// Returns her recommendation, once she makes it.
+pub fn show(edit current: Outing) -> Decision? {
   threshold = current.exercise.threshold()
   title_line(current)
   ui.row(height: :fixed(yard_map.height), gap: 1, () => {
@@ -33,10 +41,16 @@ pub fn show(edit current: Outing) {
 
   heat.show_legend(threshold)
 
-  notice_line(current.notice)
+  notice_line(
+    if current.visit.has_time_for_leaf() { current.notice } else { :refused(:out_of_time) }
+  )
   wording.show_threshold(threshold)
-  ui.label("arrows walk  Space next leaf  1-4 that leaf  q quit", style: palette.faint)
+  ui.label(
+    "arrows walk  Space next leaf  1-4 that leaf  Enter recommend  q quit",
+    style: palette.faint,
+  )
   handle_keys(edit current)
+  if current.is_deciding { decision_dialog(edit current) } else { none }
 }
 
 fn handle_keys(edit current: Outing) {
@@ -46,10 +60,28 @@ fn handle_keys(edit current: Outing) {
     }
   }
 
+  if ui.is_pressed(:enter) { current.is_deciding = true }
   if ui.is_pressed(:char(' ')) { current.turn_next_leaf() }
   for number in 1..=leaves_per_plant {
     if ui.is_pressed(:char(Char(u8('0' + number)))) { current.turn_leaf(number) }
   }
+}
+
+fn decision_dialog(edit current: Outing) -> Decision? {
+  var chosen: Decision? = none
+  ui.dialog("decide", "What do you recommend?", width: :fixed(78), gap: 1, () => {
+    ui.label("You found {wording.summary(current.visit.tally())}.")
+    wording.show_threshold(current.exercise.threshold())
+    ui.label("t treat  w wait  r return  Esc keep scouting", style: palette.faint)
+    for decision in Decision.all {
+      if ui.is_pressed(:char(key_for(decision))) { chosen = decision }
+    }
+
+    if ui.is_pressed(:escape) { current.is_deciding = false }
+    if ui.is_pressed(:char('q')) { ui.quit() }
+  })
+
+  chosen
 }
 
 fn title_line(current: Outing) {
@@ -88,6 +120,7 @@ fn notice_line(notice: Notice) {
     :turned_again(_) => ui.label("You've checked this leaf before. It still counts as one sample.")
     :no_leaf_left => ui.label("You've turned every leaf that you can reach on this plant.")
     :refused(:fence) => ui.label("The fence is in the way.")
-    :refused(:out_of_time) => ui.label("There's no time left for that.", style: palette.warning)
+    :refused(:out_of_time) =>
+      ui.label("Time's up. Press Enter to recommend.", style: palette.warning)
   }
 }

@@ -1,8 +1,7 @@
 import ./app { App }
 import ./layout { Leaf }
-import ./screens { down, draw, enter, left, press, right, up }
+import ./screens { app_in, down, draw, enter, left, press, right, up }
 import ./tally { Insects }
-import ./visit { Visit }
 import ./yard { Yard }
 
 fn screen_after(keys: Str) -> Text {
@@ -22,15 +21,7 @@ test "h, j, k and l work like the arrows" {
 
 test "she's told why she can't move" {
   expect screen_after(left).contains("The fence is in the way.")
-  expect screen_after("lh".repeat(108) + "l").contains("There's no time left for that.")
-}
-
-fn app_in(hidden: Yard) -> App {
-  visit = Visit.new(hidden, 18m)
-  App {
-    screen: :walking(Outing { exercise: :first_walk, yard_number: 1, visit }),
-    next_yard_number: 2,
-  }
+  expect screen_after("lh".repeat(108) + "l").contains("Time's up")
 }
 
 fn by_leaf_number(leaf: Leaf) -> Insects { Insects { aphids: u16(10 * leaf.number), ladybugs: 1 } }

@@ -23,6 +23,11 @@ pub fn ladybug_share(counted: Tally) -> Text {
   "1 ladybug per {share.with_noun("aphid", "aphids")}"
 }
 
+pub fn summary(counted: Tally) -> Text {
+  if counted.leaves == 0 { return "nothing, since no leaf was turned" }
+  "{average(counted)} aphids a leaf, {ladybug_share(counted)}"
+}
+
 pub fn reason_for(decision: Decision, threshold: Threshold) -> Text {
   aphids = threshold.aphids_per_leaf
   ladybugs = "1 ladybug per {threshold.aphids_per_ladybug} aphids"
@@ -35,12 +40,14 @@ pub fn reason_for(decision: Decision, threshold: Threshold) -> Text {
 
 // States the threshold, with a line for each decision.
 pub fn show_threshold(threshold: Threshold) {
-  for decision in Decision.all {
-    ui.styled_text([
-      Run { text: decision.title.pad_end(7), style: palette.strong },
-      Run { text: "at {reason_for(decision, threshold)}" },
-    ])
-  }
+  ui.column(
+    () => for decision in Decision.all {
+      ui.styled_text([
+        Run { text: decision.title.pad_end(7), style: palette.strong },
+        Run { text: "at {reason_for(decision, threshold)}" },
+      ])
+    }
+  )
 }
 
 expect clock(10m + 5s) == "10:05"

@@ -1,0 +1,48 @@
+import ./app { App }
+import ./screens { app_in, enter, escape, press }
+import ./tally { Insects }
+import ./yard { Yard }
+
+fn app_with(aphids: u16, ladybugs: u16) -> App {
+  app_in(Yard.filled_by(_ => Insects { aphids, ladybugs }))
+}
+
+test "each key gives its recommendation, which is right in just one kind of yard" {
+  (key, said) = each(("t", "Treat"), ("w", "Wait"), ("r", "Return"))
+  (aphids, ladybugs, needed) =
+    each((u16(21), u16(1), "Treat"), (u16(7), u16(0), "Wait"), (u16(20), u16(1), "Return"))
+  var state = app_with(aphids, ladybugs)
+  screen = press(edit state, enter + key)
+  if said == needed {
+    expect screen.contains("Answer: right   You said {said}, as the threshold does.")
+  } else {
+    expect screen.contains("Answer: wrong   You said {said}, but the threshold says {needed}.")
+  }
+}
+
+test "the review sets her estimate beside the truth" {
+  var state = app_in(Yard.filled_by(leaf => Insects { aphids: u16(4 * leaf.number), ladybugs: 1 }))
+  screen = press(edit state, "1{enter}w")
+  expect screen.contains("Threshold: 8 aphids a leaf, 1 ladybug per 20 aphids")
+  expect screen.contains("The yard:  10.0 aphids a leaf, 1 ladybug per 10 aphids")
+  expect screen.contains("You found: 4.0 aphids a leaf, 1 ladybug per 4 aphids")
+}
+
+test "she can still recommend when her time has run out" {
+  var state = app_with(9, 0)
+  expect press(edit state, "1".repeat(72)).contains("Time's up")
+  expect press(edit state, "{enter}t").contains("Answer: right")
+}
+
+test "nothing is recommended or spent by a stray key, and Esc goes back to the yard" {
+  var state = app_with(9, 0)
+  expect press(edit state, "twr{enter}l 1").contains("What do you recommend?")
+  screen = press(edit state, escape)
+  expect screen.contains("18:00 left") and not screen.contains("What do you recommend?")
+}
+
+test "after the review comes a new yard or the menu" {
+  var state = App.new(41)
+  expect press(edit state, "{enter}{enter}wn").contains("First walk, yard 42")
+  expect press(edit state, "{enter}wm").contains("Exercises")
+}
