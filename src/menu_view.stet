@@ -10,6 +10,10 @@ const introduction = """
   Aphids and ladybugs are hidden in patches around a yard of hops. Walk the rows and turn over leaves until you've seen enough, and then tell the grower to treat, to wait, or that you'll return to see if the ladybugs have caught up.
   """
 
+const coverage_standard = """
+  For good coverage, sample two plants or more in each of the blocks A to H. Take at most a third of your leaves from one block, and half from beside the fence.
+  """
+
 pub fn show(edit state: App) {
   ui.label("Scouting the Hop Yard", style: palette.heading)
   ui.column(gap: 1, () => {
@@ -47,4 +51,6 @@ fn briefing(chosen: Exercise) {
     ui.label("The threshold, for the average of the whole yard:")
     wording.show_threshold(chosen.threshold())
   })
+
+  ui.text(coverage_standard)
 }

@@ -1,5 +1,6 @@
 // The screen that follows her recommendation.
 import extra/term_ui as ui
+import ./coverage { Block, Coverage }
 import ./palette
 import ./review { Review }
 import ./threshold { Threshold }
@@ -8,7 +9,13 @@ import ./wording
 
 pub fn show(shown: Review) {
   ui.label("Review of {shown.exercise.title}, yard {shown.yard_number}", style: palette.heading)
-  ui.column(gap: 1, padding: (0, 1), () => answer(shown.verdict, shown.exercise.threshold()))
+  ui.column(gap: 1, padding: (0, 1), () => {
+    answer(shown.verdict, shown.exercise.threshold())
+    spread(shown.verdict.coverage)
+    judged = shown.verdict
+    ui.text(lesson(judged.coverage.is_good(), judged.is_right(), judged.suggested == judged.needed))
+  })
+
   ui.spacer()
   ui.label("n new yard  m menu  q quit", style: palette.faint)
 }
@@ -35,4 +42,37 @@ fn answer(judged: Verdict, threshold: Threshold) {
     "The yard:  {wording.summary(judged.truth)}",
     "You found: {wording.summary(judged.estimate)}",
   ])
+}
+
+fn spread(measured: Coverage) {
+  var details = List<Text>()
+  if measured.is_good() { details.push("You sampled every block, and leaned on none.") }
+  if not measured.thin_blocks.is_empty() {
+    details.push("Fewer than two plants were sampled in {block_names(measured.thin_blocks)}.")
+  }
+
+  if not measured.crowded_blocks.is_empty() {
+    crowded = measured.crowded_blocks.map(block => "block {block.letter()}").join(", and from ")
+    details.push("Over a third of your leaves came from {crowded}.")
+  }
+
+  if measured.hugs_fence {
+    details.push("Over half of your leaves came from beside the fence.")
+  }
+
+  finding("Coverage", if measured.is_good() { "good" } else { "poor" }, measured.is_good(), details)
+}
+
+fn block_names(blocks: [Block]) -> Text {
+  if blocks.size == Block.all.size { return "every block" }
+  blocks.map(block => block.letter()).join(", ")
+}
+
+table lesson(is_covered: Bool, is_right: Bool, is_sample_right: Bool) -> Str {
+  true  | true  | true  => "That's good scouting: a fair sample, and the answer that it pointed to."
+  true  | true  | false => "You were right, though your sample pointed the other way."
+  true  | false | false => "Your sample was fair but unlucky. More plants make that rarer."
+  false | true  | _     => "You were right this time, but that sample couldn't show it."
+  false | false | false => "Your sample didn't stand for the yard. Spread it through every block."
+  _     | false | true  => "Your own sample pointed to the right answer. Check it against the threshold."
 }

@@ -46,3 +46,33 @@ test "after the review comes a new yard or the menu" {
   expect press(edit state, "{enter}{enter}wn").contains("First walk, yard 42")
   expect press(edit state, "{enter}wm").contains("Exercises")
 }
+
+// Samples two plants in each block, along the third and sixth rows.
+fn good_walk() -> Text { "kkl1" + "lll1".repeat(7) + "kkk1" + "hhh1".repeat(7) }
+
+test "coverage and the answer are reported separately, in all four combinations" {
+  (walk, spread_found) = each((good_walk(), "Coverage: good"), (Text() + "1234", "Coverage: poor"))
+  (key, answer_found) = each(("t", "Answer: right"), ("w", "Answer: wrong"))
+  var state = app_with(9, 0)
+  screen = press(edit state, walk + enter + key)
+  expect screen.contains(spread_found) and screen.contains(answer_found)
+}
+
+test "a scout who stays by the gate is told all that's wrong with that" {
+  var state = app_with(9, 0)
+  screen = press(edit state, "1l1{enter}t")
+  expect screen.contains("Fewer than two plants were sampled in A, B, C, D, F, G, H.")
+  expect screen.contains("Over a third of your leaves came from block E.")
+  expect screen.contains("Over half of your leaves came from beside the fence.")
+  expect screen.contains("You were right this time")
+}
+
+test "a fair sample that misleads her is called unlucky, but her answer is still wrong" {
+  var state = app_in(Yard.filled_by(leaf => Insects {
+    aphids: if leaf.number == 1 { 0 } else { 20 },
+    ladybugs: 0,
+  }))
+
+  screen = press(edit state, "{good_walk()}{enter}w")
+  expect screen.contains("Answer: wrong") and screen.contains("fair but unlucky")
+}

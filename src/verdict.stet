@@ -1,4 +1,5 @@
-// Judges a visit that has ended.
+// Judges a visit that has ended. Its answer and its coverage are separate findings.
+import ./coverage { Coverage }
 import ./tally { Tally }
 import ./threshold { Decision, Threshold }
 import ./visit { Visit }
@@ -11,6 +12,7 @@ pub data Verdict {
   estimate: Tally,
   // What her sample called for, or none if she turned no leaf.
   suggested: Decision?,
+  coverage: Coverage,
 }
 
 pub fn judge(ended: Visit, threshold: Threshold, decision: Decision) -> Verdict {
@@ -19,10 +21,20 @@ pub fn judge(ended: Visit, threshold: Threshold, decision: Decision) -> Verdict 
   // Her sample has no say in whether she's right.
   claim result.is_right() == (threshold.decide(ended.true_yard().truth()) == decision)
 
+  // Her answer has no say in whether she covered the yard.
+  claim result.coverage == coverage.measure(ended.sampled_leaves())
+
   truth = ended.true_yard().truth()
   needed = threshold.decide(truth) else panic("a yard has leaves")
   estimate = ended.tally()
-  Verdict { decision, truth, needed, estimate, suggested: threshold.decide(estimate) }
+  Verdict {
+    decision,
+    truth,
+    needed,
+    estimate,
+    suggested: threshold.decide(estimate),
+    coverage: coverage.measure(ended.sampled_leaves()),
+  }
 }
 
 pub fn Verdict.is_right(self) -> Bool { @decision == @needed }

@@ -2,6 +2,7 @@
 // them.
 import extra/tui { Frame, Style }
 import ./layout { Plant, all_plants, gate, plants_per_row, row_count }
+import ./coverage { block_of, places_per_block, rows_per_block }
 import ./heat
 import ./palette
 import ./tally { Tally }
@@ -12,6 +13,7 @@ pub const width = 2 * plants_per_row + 3
 pub const height = 2 * row_count + 1
 
 const fence_style = Style { color: :numbered(137) }
+const block_style = Style { color: :numbered(242) }
 const plant_style = Style { color: :numbered(28) }
 const route_style = Style { color: :cyan }
 const scout_style = Style { bold: true, reverse: true }
@@ -19,6 +21,7 @@ const scout_style = Style { bold: true, reverse: true }
 // Shows what the scout knows while she walks.
 pub fn draw_visit(edit frame: Frame, visit: Visit, threshold: Threshold) {
   draw_fence(edit frame)
+  draw_blocks(edit frame)
   for plant in all_plants() { put_at(edit frame, plant, "♣", plant_style) }
   draw_route(edit frame, visit.route)
   for plant in all_plants() {
@@ -48,6 +51,21 @@ fn draw_fence(edit frame: Frame) {
   }
 
   frame.put(cell_of(gate).0 - 1, height - 1, " gate ", palette.strong)
+}
+
+// Dots the lines between the blocks, and letters each block on the fence.
+fn draw_blocks(edit frame: Frame) {
+  frame.put(1, 2 * rows_per_block, "·".repeat(width - 2), block_style)
+  for place in 0..plants_per_row by places_per_block {
+    north = Plant { row: 0, place }
+    south = Plant { row: row_count - 1, place }
+    west_side = cell_of(north).0 - 1
+    frame.put(west_side + places_per_block + 1, 0, block_of(north).letter(), palette.plain)
+    frame.put(west_side + places_per_block + 1, height - 1, block_of(south).letter(), palette.plain)
+    if place > 0 {
+      for line in 1..height - 1 { frame.put(west_side, line, "·", block_style) }
+    }
+  }
 }
 
 fn draw_route(edit frame: Frame, route: [Plant]) {

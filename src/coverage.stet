@@ -1,0 +1,68 @@
+// Whether a sample is spread well enough to stand for the yard. This module only sees where the
+// leaves were, so neither their insects nor her answer can affect it.
+import ./layout { Leaf, Plant, plants_per_row, row_count }
+
+pub const rows_per_block = 4
+pub const places_per_block = 6
+
+// The yard is divided into eight equal blocks, from west to east in the north and then the south.
+pub type Block = a | b | c | d | e | f | g | h
+
+pub fn Block.letter(self) -> Text { @name.upper_ascii() }
+
+pub fn block_of(plant: Plant) -> Block {
+  blocks_across = plants_per_row / places_per_block
+  Block.all[plant.row / rows_per_block * blocks_across + plant.place / places_per_block]
+}
+
+pub data Coverage {
+  // The blocks in which fewer than two plants were sampled.
+  thin_blocks: List<Block>,
+  // The blocks that gave more than a third of the leaves.
+  crowded_blocks: List<Block>,
+  // Whether more than half of the leaves came from plants beside the fence.
+  hugs_fence: Bool,
+}
+
+pub fn Coverage.is_good(self) -> Bool {
+  @thin_blocks.is_empty() and @crowded_blocks.is_empty() and not @hugs_fence
+}
+
+pub fn measure(leaves: [Leaf]) -> Coverage {
+  claim result.is_good() == meets_standard(leaves)
+
+  // Nobody who skipped the corner farthest from the gate is told that she covered the yard.
+  claim if result.is_good() {
+    leaves.any(leaf => leaf.plant.place >= 18 and leaf.plant.row < 4)
+  }
+
+  Coverage {
+    thin_blocks: Block.all.filter(block => not has_two_plants(leaves, block)),
+    crowded_blocks: Block.all.filter(
+      block => 3 * leaves.count(leaf => block_of(leaf.plant) == block) > leaves.size
+    ),
+    hugs_fence: 2 * leaves.count(leaf => is_beside_fence(leaf.plant)) > leaves.size,
+  }
+}
+
+spec fn meets_standard(leaves: [Leaf]) -> Bool {
+  (every block: Block {
+    (any one in leaves {
+      any other in leaves {
+        block_of(one.plant) == block and block_of(other.plant) == block and one.plant != other.plant
+      }
+    }) and 3 * leaves.count(leaf => block_of(leaf.plant) == block) <= leaves.size
+  }) and 2 * leaves.count(leaf => is_beside_fence(leaf.plant)) <= leaves.size
+}
+
+fn has_two_plants(leaves: [Leaf], block: Block) -> Bool {
+  first = leaves.first_where(leaf => block_of(leaf.plant) == block) else return false
+  leaves.any(leaf => block_of(leaf.plant) == block and leaf.plant != first.plant)
+}
+
+fn is_beside_fence(plant: Plant) -> Bool {
+  plant.row == 0
+    or plant.row == row_count - 1
+    or plant.place == 0
+    or plant.place == plants_per_row - 1
+}
