@@ -5,4 +5,7 @@ pub const plain = Style {}
 pub const strong = Style { bold: true }
 pub const faint = Style { dim: true }
 pub const heading = Style { color: :green, bold: true }
+pub const good = Style { color: :green }
+pub const bad = Style { color: :red }
+pub const measure = Style { color: :cyan }
 pub const warning = Style { color: :red, bold: true }

@@ -1,17 +1,31 @@
 // All that the review shows, which is worked out once, when she recommends.
 import ./exercise { Exercise }
 import ./outing { Outing }
+import ./patterns { Pattern }
+import ./survey { Survey }
 import ./threshold { Decision }
 import ./verdict { Verdict, judge }
 
-pub data Review { exercise: Exercise, yard_number: Int, verdict: Verdict }
+pub data Walk { title: Text, survey: Survey }
+
+pub data Review {
+  exercise: Exercise,
+  yard_number: Int,
+  verdict: Verdict,
+  // Hers comes first, and then the standard patterns.
+  walks: List<Walk>,
+}
 
 pub fn Review.new(ended: Outing, decision: Decision) -> Review {
   claim result.verdict == judge(ended.visit, ended.exercise.threshold(), decision)
 
-  Review {
-    exercise: ended.exercise,
-    yard_number: ended.yard_number,
-    verdict: judge(ended.visit, ended.exercise.threshold(), decision),
+  threshold = ended.exercise.threshold()
+  judged = judge(ended.visit, threshold, decision)
+  var walks: List<Walk> = [Walk { title: "Your walk", survey: judged.found }]
+  for pattern in Pattern.all {
+    walked = pattern.walk(ended.visit.true_yard(), ended.visit.allowance)
+    walks.push(Walk { title: pattern.title, survey: Survey.new(walked, threshold) })
   }
+
+  Review { exercise: ended.exercise, yard_number: ended.yard_number, verdict: judged, walks }
 }

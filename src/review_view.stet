@@ -1,5 +1,6 @@
 // The screen that follows her recommendation.
 import extra/term_ui as ui
+import ./comparison_view
 import ./coverage { Block, Coverage }
 import ./palette
 import ./review { Review }
@@ -9,11 +10,18 @@ import ./wording
 
 pub fn show(shown: Review) {
   ui.label("Review of {shown.exercise.title}, yard {shown.yard_number}", style: palette.heading)
-  ui.column(gap: 1, padding: (0, 1), () => {
+  ui.column(gap: 1, () => {
     answer(shown.verdict, shown.exercise.threshold())
-    spread(shown.verdict.coverage)
+    spread(shown.verdict.found.coverage)
     judged = shown.verdict
-    ui.text(lesson(judged.coverage.is_good(), judged.is_right(), judged.suggested == judged.needed))
+    ui.text(
+      lesson(
+        judged.found.coverage.is_good(),
+        judged.is_right(),
+        judged.found.suggested == judged.needed,
+      )
+    )
+    comparison_view.show(shown)
   })
 
   ui.spacer()
@@ -40,7 +48,7 @@ fn answer(judged: Verdict, threshold: Threshold) {
     },
     "Threshold: {threshold.aphids_per_leaf} aphids a leaf, 1 ladybug per {threshold.aphids_per_ladybug} aphids",
     "The yard:  {wording.summary(judged.truth)}",
-    "You found: {wording.summary(judged.estimate)}",
+    "You found: {wording.summary(judged.found.estimate)}",
   ])
 }
 

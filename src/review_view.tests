@@ -76,3 +76,17 @@ test "a fair sample that misleads her is called unlucky, but her answer is still
   screen = press(edit state, "{good_walk()}{enter}w")
   expect screen.contains("Answer: wrong") and screen.contains("fair but unlucky")
 }
+
+test "the patterns walk her yard, and are set beside her walk and the truth" {
+  var state = app_in(Yard.filled_by(leaf => Insects {
+    aphids: if leaf.plant.place < 6 { 0 } else { 16 },
+    ladybugs: 0,
+  }))
+
+  lines = press(edit state, "1l1{enter}w").lines().map(line => line.words().list().join(" "))
+  expect lines.any(line => line.starts_with("The truth 768 12.0 ■■■■■■│■■■ Treat"))
+  expect lines.any(line => line.starts_with("Your walk 2 0.0 │ ✗ Wait ✗ poor"))
+  expect lines.any(line => line.starts_with("By the gate 65 0.0 │ ✗ Wait ✗ poor"))
+  expect lines.any(line => line.starts_with("Diagonal 60 ") and line.contains("✓ Treat ✗ poor"))
+  expect lines.any(line => line.starts_with("Zigzag (W) 49 ") and line.contains("✓ Treat ✓ good"))
+}

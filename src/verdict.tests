@@ -13,7 +13,7 @@ test "the answer is judged by the whole yard, and not by her sample" {
   _ = ended.turn_leaf(1)
   decision = each(Decision.all)
   verdict = judge(ended, eight_a_leaf, decision)
-  expect verdict.suggested == :wait and verdict.needed == :treat
+  expect verdict.found.suggested == :wait and verdict.needed == :treat
   expect verdict.is_right() == (decision == :treat)
 }
 
@@ -24,5 +24,5 @@ test "one aphid in the whole yard can decide the answer" {
   })
 
   verdict = judge(Visit.new(hidden, 0s), eight_a_leaf, needed)
-  expect verdict.is_right() and verdict.suggested is none
+  expect verdict.is_right() and verdict.found.suggested is none
 }

@@ -98,7 +98,7 @@ pub fn Visit.next_unturned_leaf(self) -> Leaf? {
 }
 
 // package.stet says which modules may call this, and no screen of the walk is among them.
-pub fn Visit.true_yard(self) -> Yard { @hidden }
+pub fn Visit.true_yard(self) -> read Yard { @hidden }
 
 // Her estimate of the yard.
 pub fn Visit.tally(self) -> Tally {

@@ -1,0 +1,35 @@
+import ./coverage
+import ./exercise { Exercise }
+
+test "a straight line ends where it should, with no step to spare" (from: Plant, to: Plant) {
+  var reached = from
+  steps = straight_line(from, to)
+  for step in steps {
+    reached = reached.neighbor(step) else panic("it left the yard")
+  }
+
+  expect reached == to
+  expect steps.size == (to.row - from.row).abs() + (to.place - from.place).abs()
+}
+
+test "each pattern uses its time, and pays what she would for its steps and leaves" {
+  chosen = each(Exercise.all)
+  walked = each(Pattern.all).walk(chosen.grow(1), chosen.allowance)
+  var seconds = 15 * walked.samples.size
+  for step in 1..walked.route.size {
+    seconds += if walked.route[step].row == walked.route[step - 1].row { 5 } else { 8 }
+  }
+
+  expect chosen.allowance.seconds() - 15 < seconds <= chosen.allowance.seconds()
+}
+
+test "in every exercise, only the two rows and the zigzag cover the yard" {
+  chosen = each(Exercise.all)
+  pattern = each(Pattern.all)
+  walked = pattern.walk(chosen.grow(1), chosen.allowance)
+  expect coverage.measure(walked.sampled_leaves()).is_good() == (pattern is :two_rows | :zigzag)
+}
+
+test "a pattern stops where its time runs out" {
+  expect Pattern.zigzag.walk(Exercise.first_walk.grow(1), 0s).route == [gate]
+}
