@@ -1,19 +1,26 @@
-// All that the review shows, which is worked out once, when she recommends.
+// All that the review shows, which is worked out once when she recommends, and where she is in it.
 import ./exercise { Exercise }
+import ./heat { Layer }
 import ./outing { Outing }
 import ./patterns { Pattern }
 import ./survey { Survey }
 import ./threshold { Decision }
 import ./verdict { Verdict, judge }
+import ./yard { Yard }
 
+pub type Page = findings | map
 pub data Walk { title: Text, survey: Survey }
 
 pub data Review {
   exercise: Exercise,
   yard_number: Int,
+  yard: Yard,
   verdict: Verdict,
   // Hers comes first, and then the standard patterns.
   walks: List<Walk>,
+  page: Page = :findings,
+  selected_walk: Size = 0,
+  layer: Layer = :aphids,
 }
 
 pub fn Review.new(ended: Outing, decision: Decision) -> Review {
@@ -27,5 +34,11 @@ pub fn Review.new(ended: Outing, decision: Decision) -> Review {
     walks.push(Walk { title: pattern.title, survey: Survey.new(walked, threshold) })
   }
 
-  Review { exercise: ended.exercise, yard_number: ended.yard_number, verdict: judged, walks }
+  Review {
+    exercise: ended.exercise,
+    yard_number: ended.yard_number,
+    yard: ended.visit.true_yard(),
+    verdict: judged,
+    walks,
+  }
 }

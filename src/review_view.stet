@@ -3,29 +3,40 @@ import extra/term_ui as ui
 import ./comparison_view
 import ./coverage { Block, Coverage }
 import ./palette
-import ./review { Review }
+import ./review { Page, Review }
 import ./threshold { Threshold }
+import ./truth_view
 import ./verdict { Verdict }
 import ./wording
 
-pub fn show(shown: Review) {
+pub fn show(edit shown: Review) {
   ui.label("Review of {shown.exercise.title}, yard {shown.yard_number}", style: palette.heading)
-  ui.column(gap: 1, () => {
-    answer(shown.verdict, shown.exercise.threshold())
-    spread(shown.verdict.found.coverage)
-    judged = shown.verdict
-    ui.text(
-      lesson(
-        judged.found.coverage.is_good(),
-        judged.is_right(),
-        judged.found.suggested == judged.needed,
-      )
-    )
-    comparison_view.show(shown)
-  })
+  match shown.page {
+    :findings => findings(shown)
+    :map => truth_view.show(edit shown)
+  }
 
   ui.spacer()
-  ui.label("n new yard  m menu  q quit", style: palette.faint)
+  ui.label("{page_keys(shown.page)}  n new yard  m menu  q quit", style: palette.faint)
+  if ui.is_pressed(:tab) {
+    shown.page = if shown.page == :map { :findings } else { :map }
+  }
+}
+
+table page_keys(page: Page) -> Str {
+  :findings => "Tab true map"
+  :map      => "Tab findings  ↑↓ route  b aphids or ladybugs"
+}
+
+fn findings(shown: Review) {
+  judged = shown.verdict
+  is_sample_right = judged.found.suggested == judged.needed
+  ui.column(gap: 1, () => {
+    answer(judged, shown.exercise.threshold())
+    spread(judged.found.coverage)
+    ui.text(lesson(judged.found.coverage.is_good(), judged.is_right(), is_sample_right))
+    comparison_view.show(shown)
+  })
 }
 
 fn finding(topic: Str, outcome: Str, is_good: Bool, details: [Text]) {

@@ -31,7 +31,7 @@ fn show_screen(edit state: App) {
       state.recommend(decision)
     }
     :reviewing(shown) => {
-      review_view.show(shown)
+      review_view.show(edit shown)
       if ui.is_pressed(:char('n')) { state.start() }
       if ui.is_pressed(:char('m')) { state.screen = :menu }
     }

@@ -5,7 +5,6 @@ import ./heat
 import ./layout { Direction, leaves_per_plant }
 import ./outing { Notice, Outing }
 import ./palette
-import ./tally { Tally }
 import ./threshold { Decision }
 import ./wording { clock }
 import ./yard_map
@@ -35,11 +34,11 @@ pub fn show(edit current: Outing) -> Decision? {
     ui.column(width: :fill, () => {
       plant_at_hand(current)
       ui.spacer()
-      notebook(current.visit.tally())
+      wording.show_counts("Notebook", current.visit.tally())
     })
   })
 
-  heat.show_legend(threshold)
+  heat.show_legend(:aphids, threshold)
 
   notice_line(
     if current.visit.has_time_for_leaf() { current.notice } else { :refused(:out_of_time) }
@@ -104,12 +103,6 @@ fn plant_at_hand(current: Outing) {
       ui.label("{leaf.number} not turned", style: palette.faint)
     }
   }
-}
-
-fn notebook(sampled: Tally) {
-  ui.label("Notebook: {sampled.leaves.with_noun("leaf", "leaves")}", style: palette.strong)
-  ui.label("{wording.average(sampled)} aphids a leaf")
-  ui.label(wording.ladybug_share(sampled))
 }
 
 fn notice_line(notice: Notice) {

@@ -38,6 +38,14 @@ pub fn reason_for(decision: Decision, threshold: Threshold) -> Text {
   }
 }
 
+pub fn show_counts(title: Str, counted: Tally) {
+  ui.column(() => {
+    ui.label("{title}: {counted.leaves.with_noun("leaf", "leaves")}", style: palette.strong)
+    ui.label("{average(counted)} aphids a leaf")
+    ui.label(ladybug_share(counted))
+  })
+}
+
 // States the threshold, with a line for each decision.
 pub fn show_threshold(threshold: Threshold) {
   ui.column(

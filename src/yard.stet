@@ -1,5 +1,5 @@
 // The truth about a yard: the insects on each of its leaves. A Yard never changes once it's made.
-import ./layout { Leaf, all_leaves, leaf_count }
+import ./layout { Leaf, Plant, all_leaves, leaf_count }
 import ./tally { Insects, Tally }
 
 pub type Yard { pub readonly counts: List<Insects> } where counts.size == leaf_count
@@ -9,6 +9,10 @@ pub fn Yard.filled_by(insects_on: fn(Leaf) -> Insects) -> Yard {
 }
 
 pub fn Yard.insects_on(self, leaf: Leaf) -> Insects { @counts[leaf.index()] }
+
+pub fn Yard.tally_on(self, plant: Plant) -> Tally {
+  Tally.from_counts(plant.leaves().map(leaf => @insects_on(leaf)))
+}
 
 pub fn Yard.truth(self) -> Tally { Tally.from_counts(@counts) }
 

@@ -3,11 +3,13 @@
 import extra/tui { Frame, Style }
 import ./layout { Plant, all_plants, gate, plants_per_row, row_count }
 import ./coverage { block_of, places_per_block, rows_per_block }
-import ./heat
+import ./heat { Heat, Layer }
 import ./palette
+import ./survey { Survey }
 import ./tally { Tally }
 import ./threshold { Threshold }
 import ./visit { Visit }
+import ./yard { Yard }
 
 pub const width = 2 * plants_per_row + 3
 pub const height = 2 * row_count + 1
@@ -23,15 +25,54 @@ pub fn draw_visit(edit frame: Frame, visit: Visit, threshold: Threshold) {
   draw_fence(edit frame)
   draw_blocks(edit frame)
   for plant in all_plants() { put_at(edit frame, plant, "♣", plant_style) }
-  draw_route(edit frame, visit.route)
+  draw_route(edit frame, visit.route, _ => route_style)
   for plant in all_plants() {
     seen = Tally.from_counts(plant.leaves().filter_map(leaf => visit.seen_on(leaf)))
-    if heat.of(seen, threshold) is some(level) {
-      put_at(edit frame, plant, level.mark, level.style())
+    if heat.of(seen, :aphids, threshold) is some(level) {
+      put_at(edit frame, plant, level.mark, level.style(:aphids))
     }
   }
 
   put_at(edit frame, visit.position, "@", scout_style)
+}
+
+// Shows every plant's true count, with a walk's route and samples on top.
+pub fn draw_truth(
+  edit frame: Frame,
+  truth: Yard,
+  found: Survey,
+  layer: Layer,
+  threshold: Threshold,
+) {
+  draw_fence(edit frame)
+  draw_blocks(edit frame)
+  for plant in all_plants() {
+    level = true_heat(truth, plant, layer, threshold)
+    style = level.style(layer)
+    shade_around(edit frame, plant, style)
+    is_sampled = found.leaves.any(leaf => leaf.plant == plant)
+    put_at(edit frame, plant, level.mark, Style { ..style, bold: is_sampled, reverse: is_sampled })
+  }
+
+  draw_route(
+    edit frame,
+    found.route,
+    plant => true_heat(truth, plant, layer, threshold).style(layer),
+  )
+}
+
+fn true_heat(truth: Yard, plant: Plant, layer: Layer, threshold: Threshold) -> Heat {
+  heat.of(truth.tally_on(plant), layer, threshold) else panic("a plant has leaves")
+}
+
+// A plant's color also fills the gaps to its east and south, so that patches look solid.
+fn shade_around(edit frame: Frame, plant: Plant, style: Style) {
+  (column, line) = cell_of(plant)
+  first_column = if plant.place == 0 { column - 1 } else { column }
+  last_line = if plant.row == row_count - 1 { line } else { line + 1 }
+  for shaded in line..=last_line {
+    frame.put(first_column, shaded, " ".repeat(column + 2 - first_column), style)
+  }
 }
 
 fn cell_of(plant: Plant) -> (Int, Int) { (2 * plant.place + 2, 2 * plant.row + 1) }
@@ -68,11 +109,12 @@ fn draw_blocks(edit frame: Frame) {
   }
 }
 
-fn draw_route(edit frame: Frame, route: [Plant]) {
+fn draw_route(edit frame: Frame, route: [Plant], style_at: fn(Plant) -> Style) {
   for step in 1..route.size {
     from = cell_of(route[step - 1])
     to = cell_of(route[step])
+    northwest = if from < to { route[step - 1] } else { route[step] }
     mark = if from.1 == to.1 { "─" } else { "│" }
-    frame.put((from.0 + to.0) / 2, (from.1 + to.1) / 2, mark, route_style)
+    frame.put((from.0 + to.0) / 2, (from.1 + to.1) / 2, mark, style_at(northwest))
   }
 }
