@@ -5,6 +5,7 @@ import ./palette
 import ./review { Review, Walk }
 import ./tally { Tally }
 import ./threshold { Threshold }
+import ./trials { trial_count }
 import ./wording
 
 // A bar is this long at the threshold, and has room for three times that.
@@ -16,7 +17,7 @@ pub fn show(shown: Review) {
   ui.column(() => {
     ui.label(
       "Route       Leaves  Aphids a leaf (│ is {threshold.aphids_per_leaf})".pad_end(45)
-        + "Points to  Coverage",
+        + "Points to  Coverage   Reliability",
       style: palette.faint,
     )
     ui.styled_text(
@@ -24,6 +25,10 @@ pub fn show(shown: Review) {
         + [Run { text: shown.verdict.needed.title, style: palette.strong }]
     )
     for walk in shown.walks { walk_line(walk, shown, threshold) }
+    ui.label(
+      "Reliability is how often the same leaves point the right way in other yards.",
+      style: palette.faint,
+    )
   })
 }
 
@@ -35,6 +40,7 @@ fn walk_line(walk: Walk, shown: Review, threshold: Threshold) {
     measurements(walk.title, found.estimate, threshold) + [
       marked(suggestion, found.suggested == shown.verdict.needed),
       marked(if is_covered { "good" } else { "poor" }, is_covered),
+      Run { text: "{walk.trials_right} of {trial_count}".pad_start(11) },
     ]
   )
 }

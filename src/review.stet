@@ -4,12 +4,13 @@ import ./heat { Layer }
 import ./outing { Outing }
 import ./patterns { Pattern }
 import ./survey { Survey }
-import ./threshold { Decision }
+import ./threshold { Decision, Threshold }
+import ./trials
 import ./verdict { Verdict, judge }
 import ./yard { Yard }
 
 pub type Page = findings | map
-pub data Walk { title: Text, survey: Survey }
+pub data Walk { title: Text, survey: Survey, trials_right: Size }
 
 pub data Review {
   exercise: Exercise,
@@ -28,10 +29,11 @@ pub fn Review.new(ended: Outing, decision: Decision) -> Review {
 
   threshold = ended.exercise.threshold()
   judged = judge(ended.visit, threshold, decision)
-  var walks: List<Walk> = [Walk { title: "Your walk", survey: judged.found }]
+  yards = trials.trial_yards(ended.exercise)
+  var walks: List<Walk> = [Walk.new("Your walk", judged.found, yards, threshold)]
   for pattern in Pattern.all {
     walked = pattern.walk(ended.visit.true_yard(), ended.visit.allowance)
-    walks.push(Walk { title: pattern.title, survey: Survey.new(walked, threshold) })
+    walks.push(Walk.new(pattern.title, Survey.new(walked, threshold), yards, threshold))
   }
 
   Review {
@@ -41,4 +43,9 @@ pub fn Review.new(ended: Outing, decision: Decision) -> Review {
     verdict: judged,
     walks,
   }
+}
+
+fn Walk.new(title: Str, take found: Survey, yards: [Yard], threshold: Threshold) -> Walk {
+  trials_right = trials.times_right(found.leaves, yards, threshold)
+  Walk { title, survey: found, trials_right }
 }

@@ -90,3 +90,10 @@ test "the patterns walk her yard, and are set beside her walk and the truth" {
   expect lines.any(line => line.starts_with("Diagonal 60 ") and line.contains("✓ Treat ✗ poor"))
   expect lines.any(line => line.starts_with("Zigzag (W) 49 ") and line.contains("✓ Treat ✓ good"))
 }
+
+test "the longest review fits on the screen, and an empty sample is never right" {
+  var state = app_with(9, 0)
+  screen = press(edit state, "1l1{enter}w")
+  expect screen.contains("Reliability is how often") and not screen.contains("…")
+  expect press(edit state, "n{enter}w").contains("✗ nothing  ✗ poor        0 of 100")
+}
