@@ -20,10 +20,10 @@ pub table story(exercise: Exercise) -> Str {
 }
 
 table conditions(exercise: Exercise) -> Conditions {
-  :first_walk   => Conditions { patch_count: 3, patch_radius: 7.0, misleading_gate_chance: 1.0 }
-  :before_bloom => Conditions { patch_count: 4, patch_radius: 5.5, misleading_gate_chance: 0.4 }
-  :hot_spots    => Conditions { patch_count: 5, patch_radius: 3.5, misleading_gate_chance: 0.4 }
-  :rain_coming  => Conditions { patch_count: 4, patch_radius: 5.5, misleading_gate_chance: 0.4 }
+  :first_walk   => Conditions { patch_count: 2, patch_radius: 5.5, misleading_gate_chance: 1.0 }
+  :before_bloom => Conditions { patch_count: 3, patch_radius: 4.5, misleading_gate_chance: 0.4 }
+  :hot_spots    => Conditions { patch_count: 4, patch_radius: 3.2, misleading_gate_chance: 0.4 }
+  :rain_coming  => Conditions { patch_count: 3, patch_radius: 4.5, misleading_gate_chance: 0.4 }
 }
 
 pub fn Exercise.threshold(self) -> Threshold {

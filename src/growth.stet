@@ -3,7 +3,7 @@
 // It first chooses what the yard should need, so that each answer is equally common, and then
 // scatters about the right number of insects. The review never sees that choice. It counts leaves.
 import random { Rng }
-import ./layout { Leaf, Plant, all_leaves, gate, leaf_count, plants_per_row, row_count }
+import ./layout { Leaf, Plant, all_leaves, all_plants, gate, leaf_count }
 import ./tally { Insects }
 import ./threshold { Decision, Threshold }
 import ./yard { Yard }
@@ -22,8 +22,8 @@ data Patch { center: Plant, radius: F64, strength: F64 }
 const aphid_background = 0.06
 const ladybug_background = 0.15
 
-// A patch whose center is this many plants along the row from the gate doesn't reach the gate.
-const clear_of_gate = 10
+// How far from the gate a scout who stays near it gets, in plants along a row.
+const gate_reach = 5.0
 
 pub fn grow(edit rng: Rng, conditions: Conditions, threshold: Threshold) -> Yard {
   need = Decision.all[rng.below(Decision.all.size)]
@@ -40,9 +40,9 @@ pub fn grow(edit rng: Rng, conditions: Conditions, threshold: Threshold) -> Yard
 // The totals stay well clear of the threshold, so that a careful sample can usually tell.
 fn totals(edit rng: Rng, need: Decision, threshold: Threshold) -> (F64, F64) {
   aphid_share = if need == :wait {
-    between(edit rng, 0.4, 0.75)
+    between(edit rng, 0.45, 0.8)
   } else {
-    between(edit rng, 1.3, 1.9)
+    between(edit rng, 1.2, 1.8)
   }
 
   ladybug_share = match need {
@@ -62,25 +62,30 @@ fn aphid_patches(
   need: Decision,
   is_gate_misleading: Bool,
 ) -> List<Patch> {
-  first_place = if is_gate_misleading { clear_of_gate } else { 0 }
   var patches = List<Patch>()
   for _ in 0..conditions.patch_count {
-    center = Plant {
-      row: rng.below(row_count),
-      place: rng.between(first_place, plants_per_row - 1),
-    }
-
     radius = conditions.patch_radius * between(edit rng, 0.8, 1.2)
+    sites = all_plants()
+      .filter(site => not is_gate_misleading or distance(site, gate) > radius + gate_reach)
+    center = open_site(edit rng, sites, patches)
     patches.push(Patch { center, radius, strength: between(edit rng, 0.6, 1.4) })
   }
 
   if is_gate_misleading and need == :wait {
     // It has to stand out however large the others are.
     others = patches.sum(patch => patch.strength * patch.radius * patch.radius)
-    patches.push(Patch { center: gate, radius: 5.0, strength: others / 30.0 })
+    patches.push(Patch { center: gate, radius: gate_reach, strength: others / 30.0 })
   }
 
   patches
+}
+
+// Takes the loneliest of a few sites, so that patches seldom merge into one.
+fn open_site(edit rng: Rng, sites: [Plant], patches: [Patch]) -> Plant {
+  candidates = rng.sample(sites, 3)
+  candidates.max_by(
+    site => patches.map(patch => distance(site, patch.center)).min_by(gap => gap) else 0.0
+  ) else panic("the yard is longer than a patch")
 }
 
 // Ladybugs gather where there are aphids, but roam farther, and find some colonies before others.
@@ -109,12 +114,17 @@ fn appeal(leaf: Leaf, patches: [Patch], background: F64) -> F64 {
   background + patches.sum(patch => patch.density_at(leaf.plant))
 }
 
-// Falls smoothly to nothing at the patch's radius. Rows are farther apart than the plants in one.
+// Falls smoothly to nothing at the patch's radius.
 fn Patch.density_at(self, plant: Plant) -> F64 {
-  along = F64(plant.place - @center.place)
-  across = 1.4 * F64(plant.row - @center.row)
-  closeness = 1.0 - (along * along + across * across) / (@radius * @radius)
+  closeness = 1.0 - (distance(plant, @center) / @radius).powi(2)
   if closeness > 0.0 { @strength * closeness * closeness } else { 0.0 }
+}
+
+// Measured in plants along a row. Rows are farther apart than that.
+fn distance(from: Plant, to: Plant) -> F64 {
+  along = F64(to.place - from.place)
+  across = 1.4 * F64(to.row - from.row)
+  (along * along + across * across).sqrt()
 }
 
 fn between(edit rng: Rng, low: F64, high: F64) -> F64 { low + (high - low) * rng.float() }

@@ -38,3 +38,14 @@ test "a misleading gate is on the other side of the threshold from its yard" (se
   by_gate = tally_where(yard, plant => plant.row >= 5 and plant.place <= 2)
   expect (eight_a_leaf.decide(by_gate) == :wait) != (eight_a_leaf.decide(yard.truth()) == :wait)
 }
+
+test "most yards have patches with clean ground between them" {
+  two_patches = Conditions { patch_count: 2, patch_radius: 4.0, misleading_gate_chance: 0.0 }
+  var rng = random.new(1), apart = 0
+  for _ in 0..100 {
+    patches = aphid_patches(edit rng, two_patches, :treat, false)
+    if distance(patches[0].center, patches[1].center) > 8.0 { apart += 1 }
+  }
+
+  expect apart >= 80
+}

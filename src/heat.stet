@@ -17,6 +17,7 @@ pub table Heat | halves: Int | mark: Str | aphid_shade: u8 | ladybug_shade: u8 {
   building     | 1           | "o"       | 64              | 54
   over         | 2           | "O"       | 130             | 91
   heavy        | 4           | "#"       | 124             | 162
+  swarming     | 8           | "%"       | 196             | 205
 }
 
 // Returns none if no leaf was counted.
@@ -59,8 +60,8 @@ pub fn show_legend(layer: Layer, threshold: Threshold) {
 
 test "a plant is marked as over once it reaches the threshold" {
   threshold = Threshold { aphids_per_leaf: 5, aphids_per_ladybug: 20 }
-  levels = [0, 4, 5, 9, 10, 19, 20].map(
+  levels = [0, 4, 5, 9, 10, 19, 20, 39, 40].map(
     aphids => of(Tally { leaves: 2, aphids, ladybugs: 0 }, :aphids, threshold)
   )
-  expect levels == [:light, :light, :building, :building, :over, :over, :heavy]
+  expect levels == [:light, :light, :building, :building, :over, :over, :heavy, :heavy, :swarming]
 }
