@@ -1,6 +1,6 @@
 // Whether a sample is spread well enough to stand for the yard. This module only sees where the
 // leaves were, so neither their insects nor her answer can affect it.
-import ./layout { Leaf, Plant, plants_per_row, row_count }
+import ./layout { Leaf, Plant, plants_per_row }
 
 pub const rows_per_block = 4
 pub const places_per_block = 6
@@ -41,7 +41,7 @@ pub fn measure(leaves: [Leaf]) -> Coverage {
     crowded_blocks: Block.all.filter(
       block => 3 * leaves.count(leaf => block_of(leaf.plant) == block) > leaves.size
     ),
-    hugs_fence: 2 * leaves.count(leaf => is_beside_fence(leaf.plant)) > leaves.size,
+    hugs_fence: 2 * leaves.count(leaf => leaf.plant.is_beside_fence()) > leaves.size,
   }
 }
 
@@ -52,17 +52,10 @@ spec fn meets_standard(leaves: [Leaf]) -> Bool {
         block_of(one.plant) == block and block_of(other.plant) == block and one.plant != other.plant
       }
     }) and 3 * leaves.count(leaf => block_of(leaf.plant) == block) <= leaves.size
-  }) and 2 * leaves.count(leaf => is_beside_fence(leaf.plant)) <= leaves.size
+  }) and 2 * leaves.count(leaf => leaf.plant.is_beside_fence()) <= leaves.size
 }
 
 fn has_two_plants(leaves: [Leaf], block: Block) -> Bool {
   first = leaves.first_where(leaf => block_of(leaf.plant) == block) else return false
   leaves.any(leaf => block_of(leaf.plant) == block and leaf.plant != first.plant)
-}
-
-fn is_beside_fence(plant: Plant) -> Bool {
-  plant.row == 0
-    or plant.row == row_count - 1
-    or plant.place == 0
-    or plant.place == plants_per_row - 1
 }

@@ -35,7 +35,7 @@ test "a block may give a third of the leaves, and no more" {
 }
 
 test "half of the leaves may be beside the fence, and no more" {
-  fence = first_leaves(all_plants().filter(is_beside_fence))
+  fence = first_leaves(all_plants().filter(plant => plant.is_beside_fence()))
   expect fence.size == 60
   expect measure(smallest_good_sample() + fence[..16]).is_good()
   expect measure(smallest_good_sample() + fence[..17]).hugs_fence

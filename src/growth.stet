@@ -62,11 +62,15 @@ fn aphid_patches(
   need: Decision,
   is_gate_misleading: Bool,
 ) -> List<Patch> {
+  // Colonies start inside the yard, where a walk around the fence can miss them.
+  inner_plants = all_plants().filter(plant => not plant.is_beside_fence())
+
   var patches = List<Patch>()
   for _ in 0..conditions.patch_count {
     radius = conditions.patch_radius * between(edit rng, 0.8, 1.2)
-    sites = all_plants()
-      .filter(site => not is_gate_misleading or distance(site, gate) > radius + gate_reach)
+    sites = inner_plants.filter(
+      site => not is_gate_misleading or distance(site, gate) > radius + gate_reach
+    )
     center = open_site(edit rng, sites, patches)
     patches.push(Patch { center, radius, strength: between(edit rng, 0.6, 1.4) })
   }

@@ -24,6 +24,10 @@ pub fn Plant.neighbor(self, direction: Direction) -> Plant? {
   Plant { row, place }
 }
 
+pub fn Plant.is_beside_fence(self) -> Bool {
+  @row == 0 or @row == row_count - 1 or @place == 0 or @place == plants_per_row - 1
+}
+
 pub fn all_plants() -> List<Plant> {
   var plants = List<Plant>()
   for row in 0..row_count {

@@ -28,6 +28,11 @@ pub fn Outing.new(chosen: Exercise, yard_number: Int) -> Outing {
   }
 }
 
+// The leaf that she has just turned over, if that was her last action.
+pub fn Outing.leaf_in_hand(self) -> Sample? {
+  if @notice is :turned(sample) | :turned_again(sample) { sample } else { none }
+}
+
 pub fn Outing.walk(edit self, direction: Direction) {
   @notice = :walked
   @visit.walk(direction) catch refusal { @notice = :refused(refusal) }

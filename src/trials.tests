@@ -17,3 +17,8 @@ test "each exercise teaches its lesson: covering the yard usually works, and the
   expect score(chosen, each(Pattern.two_rows, Pattern.zigzag)) >= 80
   expect score(chosen, :by_the_gate) <= 45
 }
+
+test "walking the fence is less reliable than covering the yard" {
+  chosen = each(Exercise.all)
+  expect score(chosen, :fence_line) + 10 <= score(chosen, each(Pattern.two_rows, Pattern.zigzag))
+}

@@ -3,6 +3,7 @@ import extra/term_ui as ui
 import extra/tui { Key }
 import ./heat
 import ./layout { Direction, leaves_per_plant }
+import ./leaf_picture
 import ./outing { Notice, Outing }
 import ./palette
 import ./threshold { Decision }
@@ -33,6 +34,10 @@ pub fn show(edit current: Outing) -> Decision? {
 
     ui.column(width: :fill, () => {
       plant_at_hand(current)
+      ui.canvas(height: :fixed(leaf_picture.height), (edit frame) => {
+        leaf_picture.draw(edit frame, current.leaf_in_hand())
+      })
+
       ui.spacer()
       wording.show_counts("Notebook", current.visit.tally())
     })
@@ -98,9 +103,9 @@ fn plant_at_hand(current: Outing) {
   ui.label("Row {plant.row + 1}, plant {plant.place + 1}", style: palette.strong)
   for leaf in plant.leaves() {
     if current.visit.seen_on(leaf) is some(counted) {
-      ui.label("{leaf.number} {wording.insects(counted)}")
+      ui.label("[{leaf.number}] {wording.insects(counted)}")
     } else {
-      ui.label("{leaf.number} not turned", style: palette.faint)
+      ui.label("[{leaf.number}] not turned", style: palette.faint)
     }
   }
 }

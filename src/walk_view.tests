@@ -28,7 +28,7 @@ fn by_leaf_number(leaf: Leaf) -> Insects { Insects { aphids: u16(10 * leaf.numbe
 
 test "the notebook averages the leaves, and a second look doesn't change it" {
   var state = app_in(Yard.filled_by(by_leaf_number))
-  expect press(edit state, "4").contains("4 40 aphids, 1 ladybug")
+  expect press(edit state, "4").contains("[4] 40 aphids, 1 ladybug")
   screen = press(edit state, " 44")
   expect screen.contains("It still counts as one sample.") and screen.contains("17:00 left")
   expect screen.contains("Notebook: 2 leaves") and screen.contains("25.0 aphids a leaf")
@@ -53,4 +53,11 @@ test "the screen gives away nothing about a leaf that she hasn't turned" (choice
   swarming = Insects { aphids: 900, ladybugs: 90 }
   var other = app_in(Yard.filled_by(leaf => walked.visit.seen_on(leaf) else swarming))
   expect draw(edit other, keys).runs() == screen.runs()
+}
+
+test "a leaf looks the same when she comes back to it, and is put down when she walks on" {
+  var state = app_in(Yard.filled_by(by_leaf_number))
+  first_look = press(edit state, "2").lines()[6..14].join("\n")
+  expect first_look.contains("●") and not press(edit state, "1l").contains("●")
+  expect press(edit state, "h2").lines()[6..14].join("\n") == first_look
 }
