@@ -34,6 +34,18 @@ pub fn Threshold.decide(self, tally: Tally) -> Decision? {
   if tally.aphids <= @aphids_per_ladybug * tally.ladybugs { :come_back } else { :treat }
 }
 
+// The rounded figures on the screen are never on the other side of a line from the exact ones.
+pub proof fn rounding_agrees(threshold: Threshold, tally: Tally) {
+  claim if tally.average_tenths() is some(tenths) {
+    (tenths < 10 * threshold.aphids_per_leaf) == (threshold.decide(tally) == :wait)
+  }
+
+  claim if threshold.decide(tally) is some(decision) and decision != :wait {
+    (decision == :come_back)
+      == (tally.aphids_per_ladybug() is some(share) and share <= threshold.aphids_per_ladybug)
+  }
+}
+
 test "a count that's exactly on a line has reached it" {
   threshold = Threshold { aphids_per_leaf: 8, aphids_per_ladybug: 20 }
   expect threshold.decide(Tally { leaves: 10, aphids: 79, ladybugs: 0 }) == :wait

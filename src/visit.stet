@@ -34,6 +34,10 @@ pub type Visit {
   }
 
 pub fn Visit.new(take hidden: Yard, allowance: Allowance) -> Visit {
+  claim result.time_left == allowance
+    and result.allowance == allowance
+    and result.samples.is_empty()
+
   Visit { hidden, allowance, time_left: allowance, position: gate, route: [gate] }
 }
 

@@ -14,7 +14,13 @@ pub fn Yard.tally_on(self, plant: Plant) -> Tally {
   Tally.from_counts(plant.leaves().map(leaf => @insects_on(leaf)))
 }
 
-pub fn Yard.truth(self) -> Tally { Tally.from_counts(@counts) }
+pub fn Yard.truth(self) -> Tally {
+  claim result.leaves == leaf_count
+  claim result.aphids == @counts.sum(insects => Int(insects.aphids))
+  claim result.ladybugs == @counts.sum(insects => Int(insects.ladybugs))
+
+  Tally.from_counts(@counts)
+}
 
 test "each leaf has its own insects, and the truth adds up all of them" {
   yard = Yard.filled_by(leaf => Insects { aphids: u16(leaf.index()), ladybugs: u16(leaf.number) })

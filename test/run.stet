@@ -1,6 +1,6 @@
 // Types into the built program, PROGRAM, on a terminal of its own, and checks what it draws.
 //
-// Keep this to starting, a key or two and quitting. Test whole screens with a ui.Session.
+// It plays one whole visit. The details of each screen are tested with a ui.Session.
 import exec
 import net
 import settings
@@ -33,6 +33,14 @@ fn main() {
   wait_for(terminal, edit screen, "18:00 left")
   terminal.add("l".bytes)
   wait_for(terminal, edit screen, "17:55 left")
+
+  // This turns more leaves than the longest allowance has time for.
+  terminal.add("    l".repeat(22).bytes)
+  wait_for(terminal, edit screen, "Time's up")
+  terminal.add("\rw".bytes)
+  wait_for(terminal, edit screen, "Coverage: poor")
+  terminal.add("\t".bytes)
+  wait_for(terminal, edit screen, "The truth: 768 leaves")
   terminal.add("q".bytes)
 
   // Read to the end, since it can't end while the terminal's buffer is full.
