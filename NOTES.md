@@ -18,3 +18,23 @@
 5. Poor coverage and a wrong answer are reported separately, and neither affects the other.
 6. Until I recommend, the screen tells me nothing about a leaf that I haven't turned.
 7. The standard patterns walk the same yard as I did, with the same allowance and the same costs.
+
+## Other rules
+- A yard has 8 rows of 24 plants, with 4 leaves in reach on each. The gate is at the southwest corner.
+- A step takes 5 seconds along a row or 8 across, and a leaf takes 15. A second look takes 15 again.
+- "Time's up" is shown once there's no time for another leaf. Nothing is recommended for her.
+- A count that's exactly on the threshold has reached it. One ladybug per 20 aphids is enough.
+- Averages are rounded down to a tenth, and aphids per ladybug are rounded up.
+- Coverage is good if each of the 8 blocks has two sampled plants or more, no block gave over a third
+  of the leaves, and at most half came from beside the fence. Walking past a plant doesn't sample it.
+- She may recommend without turning a leaf. Her answer is judged as usual, and her coverage is poor.
+- Yards are grown about a fifth or more away from the threshold, so a fair sample is usually right.
+  When a fair sample misleads her, the answer is still wrong, and the review calls it unlucky.
+- In "First walk", the plants by the gate are always made unlike the rest of the yard. In the other
+  exercises they are in 40% of yards.
+- "By the gate" turns every leaf of the nearest plants until its time is up. The other patterns
+  space evenly along their routes as many leaves as they have time for.
+- Reliability turns the same leaves in 100 fixed yards of the same exercise. It doesn't replay how she
+  would have reacted to what she found.
+- Each new yard has the next number. Yards with one number differ from exercise to exercise.
+- In a terminal that's smaller than 80 by 24, the visit is kept, and the keys for playing do nothing.
