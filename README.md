@@ -29,7 +29,8 @@ These hold for every yard and every walk:
 - A leaf has the same insects for the whole visit, and turning it gives exactly those.
 - A leaf counts once in your sample however often you check it, and none that you turn is left out.
 - A step or a leaf is allowed just when there's time for it and the fence isn't in the way. You never
-  spend more than the allowance, and an action that's refused changes nothing.
+  spend more than the allowance, and an action that's refused changes nothing. Where the fence is, and
+  what each action costs, are only tested.
 - Your answer is right just when it's what the exercise's threshold calls for, given the totals of
   the whole yard. Your sample has no say in that.
 - The rounded average and ladybug ratio never fall on the other side of the threshold from the exact ones.

@@ -95,7 +95,11 @@ pub fn Visit.seen_on(self, leaf: Leaf) -> Insects? {
   @samples.first_where(sample => sample.leaf == leaf)?.insects
 }
 
-pub fn Visit.sampled_leaves(self) -> List<Leaf> { @samples.map(sample => sample.leaf) }
+pub fn Visit.sampled_leaves(self) -> List<Leaf> {
+  claim result.size == @samples.size and every at, leaf in result { leaf == @samples[at].leaf }
+
+  @samples.map(sample => sample.leaf)
+}
 
 pub fn Visit.next_unturned_leaf(self) -> Leaf? {
   @position.leaves().first_where(leaf => @seen_on(leaf) is none)
