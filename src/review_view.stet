@@ -2,6 +2,7 @@
 import extra/term_ui as ui
 import ./comparison_view
 import ./coverage { Block, Coverage }
+import ./heat
 import ./palette
 import ./review { Page, Review }
 import ./threshold { Threshold }
@@ -10,6 +11,12 @@ import ./verdict { Verdict }
 import ./wording
 
 pub fn show(edit shown: Review) {
+  // Both pages state the threshold of her exercise, and the map is marked by it.
+  spec hers = (old shown).exercise.threshold()
+  claim before answer(_, stated) { stated == hers }
+  claim before heat.show_legend(_, stated) { stated == hers }
+  claim before heat.of(_, _, used) { used == hers }
+
   ui.label("Review of {shown.exercise.title}, yard {shown.yard_number}", style: palette.heading)
   match shown.page {
     :findings => findings(shown)

@@ -2,6 +2,7 @@
 import extra/term_ui as ui
 import extra/tui { Frame }
 import ./app { App }
+import ./exercise { Exercise }
 import ./outing { Outing }
 import ./view
 import ./visit { Visit }
@@ -14,12 +15,13 @@ pub const down = "\x1b[B"
 pub const right = "\x1b[C"
 pub const left = "\x1b[D"
 
-// Starts the first exercise in this yard.
-pub fn app_in(hidden: Yard) -> App {
-  visit = Visit.new(hidden, 18m)
+// Starts an exercise in this yard, in place of the one that its number would grow.
+pub fn app_in(hidden: Yard, exercise: Exercise = :first_walk, yard_number: Int = 1) -> App {
+  visit = Visit.new(hidden, exercise.allowance)
   App {
-    screen: :walking(Outing { exercise: :first_walk, yard_number: 1, visit }),
-    next_yard_number: 2,
+    screen: :walking(Outing { exercise, yard_number, visit }),
+    exercise,
+    next_yard_number: yard_number + 1,
   }
 }
 
@@ -33,4 +35,18 @@ pub fn draw(edit state: App, keys: Str, size: (Int, Int) = (80, 24)) -> Frame {
 // The same, without the styles.
 pub fn press(edit state: App, keys: Str, size: (Int, Int) = (80, 24)) -> Text {
   draw(edit state, keys, size).text()
+}
+
+// The lines of a screen, with one space between their words.
+pub fn plain_lines(screen: Str) -> List<Text> {
+  screen.lines().map(line => line.words().list().join(" "))
+}
+
+// The lines inside the box that asks for her recommendation, without the screen behind it.
+pub fn box_lines(screen: Str) -> List<Text> {
+  lines = screen.lines()
+  top = lines.find_where(line => line.contains("╭ What do you")) else panic("the box isn't open")
+  bottom = lines.find_where(line => line.contains("╰")) else panic("the box has no bottom")
+  inside = lines[top + 1..bottom].join("\n").replace("│", "")
+  plain_lines(inside).filter(line => not line.is_empty())
 }

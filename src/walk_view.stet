@@ -25,6 +25,12 @@ table key_for(decision: Decision) -> Char {
 
 // Returns her recommendation, once she makes it.
 pub fn show(edit current: Outing) -> Decision? {
+  // The screen and its box state the threshold of her exercise, and the map is marked by it.
+  spec hers = (old current).exercise.threshold()
+  claim before wording.show_threshold(stated) { stated == hers }
+  claim before heat.show_legend(_, stated) { stated == hers }
+  claim before heat.of(_, _, used) { used == hers }
+
   threshold = current.exercise.threshold()
   title_line(current)
   ui.row(height: :fixed(yard_map.height), gap: 1, () => {
