@@ -3,4 +3,11 @@ stet 55 sha384:26ddffcae810c9e652173bd82c143449b901fbec22662ef3d37be99e9c436ea6b
 // All that this program may access. If its code needs more, stet check says what to add.
 limits src/main.stet
   may run nothing
+
+  // These are the ways to learn what's on a leaf that she hasn't turned. No screen is listed.
   only src/verdict, src/review, src/patterns may use src/visit.Visit.true_yard
+  only src/outing, src/patterns may use src/visit.Visit.turn_leaf
+  only src/exercise may use src/growth.grow
+  only src/outing, src/trials may use src/exercise.Exercise.grow
+  only src/review may use src/verdict.judge
+  only src/app may use src/outing.Outing.new, src/review.Review.new

@@ -1,13 +1,16 @@
 // The screen on which she walks the yard.
 import extra/term_ui as ui
 import extra/tui { Key }
+import ./growth
 import ./heat
 import ./layout { Direction, leaves_per_plant }
 import ./leaf_picture
 import ./outing { Notice, Outing }
 import ./palette
 import ./threshold { Decision }
+import ./visit { Visit }
 import ./wording { clock }
+import ./yard { Yard }
 import ./yard_map
 
 table keys_for(direction: Direction) -> [Key; 2] {
@@ -30,6 +33,11 @@ pub fn show(edit current: Outing) -> Decision? {
   claim before wording.show_threshold(stated) { stated == hers }
   claim before heat.show_legend(_, stated) { stated == hers }
   claim before heat.of(_, _, used) { used == hers }
+
+  // It can't fetch the yard or grow it again, and a leaf is only read when a key turns it.
+  claim never uses Visit.true_yard
+  claim never uses growth.grow
+  claim never uses Yard.insects_on except [handle_keys]
 
   threshold = current.exercise.threshold()
   title_line(current)

@@ -1,0 +1,68 @@
+// Until she recommends, the screen depends only on the leaves that she has turned.
+import extra/tui { Frame, Run }
+import ./app { App }
+import ./exercise { Exercise }
+import ./screens { app_in, down, draw, enter, escape }
+import ./tally { Insects }
+import ./yard { Yard }
+
+// On every unturned leaf, these make yards that need Wait, Treat and Return.
+const fillings = [
+  Insects { aphids: 0, ladybugs: 0 },
+  Insects { aphids: 900, ladybugs: 0 },
+  Insects { aphids: 900, ladybugs: 90 },
+]
+
+// Returns the text and styles on the screen, apart from the yard's number.
+fn seen_after(edit state: App, keys: [Text], yard_number: Int) -> List<List<Run>> {
+  var frame = draw(edit state, "")
+  for key in keys { frame = draw(edit state, key) }
+  frame.runs().map(line => line.map(run => {
+    Run { ..run, text: run.text.replace("yard {yard_number}", "yard N") }
+  }))
+}
+
+// Types the keys in a real yard, and in one that shares only the leaves that they turn. That one
+// has another number too, since a screen could grow a yard again from its number.
+fn expect_no_leak(chosen: Exercise, yard_number: Int, keys: [Text], filling: Insects) {
+  var state = App { exercise: chosen, next_yard_number: yard_number }
+  state.start()
+  seen = seen_after(edit state, keys, yard_number)
+  :walking(walked) = state.screen else panic("she's still walking")
+
+  other_yard = Yard.filled_by(leaf => walked.visit.seen_on(leaf) else filling)
+  var other = app_in(other_yard, chosen, yard_number + 1)
+  expect seen_after(edit other, keys, yard_number + 1) == seen
+}
+
+test "no notice gives a leaf away, and nor does the box" {
+  walk = each("", "l", "h", "1", "11", "     ", "1l2k3", "1".repeat(73), "lh".repeat(109))
+  ending: List<Text> = each([], [enter], [enter, escape])
+  chosen = each(Exercise.all)
+  for filling in fillings { expect_no_leak(chosen, 11, [walk] + ending, filling) }
+}
+
+// The keys of the yard and of the review, apart from those that would end the visit.
+const keyboard: List<Text> = [
+  "h", "j", "k", "k", "l", "l", " ", "1", "2", "3", "4", "\r", "\x1b", "\t", "b", "n", "m",
+]
+
+type YardNumber = Int where 10_000 <= it < 99_999  // Both yards' titles are then as wide.
+
+test "nothing that she types gives a leaf away" (
+  chosen: Exercise,
+  yard_number: YardNumber,
+  choices: List<u8>,
+) {
+  typed = choices.first_items(40).map(choice => keyboard[choice % keyboard.size])
+  for filling in fillings {
+    expect_no_leak(chosen, yard_number, typed, filling)
+    expect_no_leak(chosen, yard_number, typed + [enter], filling)
+  }
+}
+
+test "the menu says nothing about the yard that comes next" (one: u32, another: u32) {
+  choice = down.repeat(each(0..4))
+  var state = App.new(one), other = App.new(another)
+  expect draw(edit state, choice).runs() == draw(edit other, choice).runs()
+}
