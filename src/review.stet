@@ -26,6 +26,27 @@ pub data Review {
 
 pub fn Review.new(ended: Outing, decision: Decision) -> Review {
   claim result.verdict == judge(ended.visit, ended.exercise.threshold(), decision)
+  claim result.exercise == ended.exercise and result.yard_number == ended.yard_number
+  claim identical(result.yard, ended.visit.true_yard())
+
+  // Her walk comes first. Then each pattern walks her yard, with her allowance.
+  claim result.walks.size == 1 + Pattern.all.size and result.walks[0].survey == result.verdict.found
+  claim every at, pattern in Pattern.all {
+    result.walks[at + 1].title == pattern.title
+      and result.walks[at + 1].survey == Survey.new(
+        pattern.walk(ended.visit.true_yard(), ended.visit.allowance),
+        ended.exercise.threshold(),
+      )
+  }
+
+  // Every route is scored on its own leaves, by the yards and the threshold of her exercise.
+  claim every walk in result.walks {
+    walk.trials_right == trials.times_right(
+      walk.survey.leaves,
+      trials.trial_yards(ended.exercise),
+      ended.exercise.threshold(),
+    )
+  }
 
   threshold = ended.exercise.threshold()
   judged = judge(ended.visit, threshold, decision)

@@ -15,6 +15,10 @@ pub data Survey {
 }
 
 pub fn Survey.new(ended: Visit, threshold: Threshold) -> Survey {
+  claim result.route == ended.route and result.leaves == ended.sampled_leaves()
+  claim result.estimate == ended.tally() and result.suggested == threshold.decide(ended.tally())
+  claim result.coverage == coverage.measure(ended.sampled_leaves())
+
   leaves = ended.sampled_leaves()
   estimate = ended.tally()
   Survey {

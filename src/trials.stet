@@ -10,6 +10,9 @@ pub const trial_count = 100
 // These are the same for every review of an exercise, so its scores can be compared. Their numbers
 // are negative, so she never walks one of them.
 pub fn trial_yards(chosen: Exercise) -> List<Yard> {
+  claim result.size == trial_count
+  claim every trial, yard in result { identical(yard, chosen.grow(-1 - trial)) }
+
   List.filled_by(trial_count, trial => chosen.grow(-1 - trial))
 }
 
