@@ -11,6 +11,10 @@ pub type Block = a | b | c | d | e | f | g | h
 pub fn Block.letter(self) -> Text { @name.upper_ascii() }
 
 pub fn block_of(plant: Plant) -> Block {
+  // A block is six plants long, in the northern or the southern four rows.
+  claim (Int(result) < 4) == (plant.row < 4)
+  claim 0 <= plant.place - 6 * (Int(result) % 4) < 6
+
   blocks_across = plants_per_row / places_per_block
   Block.all[plant.row / rows_per_block * blocks_across + plant.place / places_per_block]
 }
@@ -31,6 +35,17 @@ pub fn Coverage.is_good(self) -> Bool {
 pub fn measure(leaves: [Leaf]) -> Coverage {
   claim result.is_good() == meets_standard(leaves)
 
+  // Each fault is reported just when it's there.
+  claim every block: Block {
+    result.thin_blocks.has(block) == not is_sampled(leaves, block)
+  }
+
+  claim every block: Block {
+    result.crowded_blocks.has(block) == is_crowded(leaves, block)
+  }
+
+  claim result.hugs_fence == is_mostly_by_fence(leaves)
+
   // Nobody who skipped the corner farthest from the gate is told that she covered the yard.
   claim if result.is_good() {
     leaves.any(leaf => leaf.plant.place >= 18 and leaf.plant.row < 4)
@@ -46,13 +61,24 @@ pub fn measure(leaves: [Leaf]) -> Coverage {
 }
 
 spec fn meets_standard(leaves: [Leaf]) -> Bool {
-  (every block: Block {
-    (any one in leaves {
-      any other in leaves {
-        block_of(one.plant) == block and block_of(other.plant) == block and one.plant != other.plant
-      }
-    }) and 3 * leaves.count(leaf => block_of(leaf.plant) == block) <= leaves.size
-  }) and 2 * leaves.count(leaf => leaf.plant.is_beside_fence()) <= leaves.size
+  (every block: Block { is_sampled(leaves, block) and not is_crowded(leaves, block) })
+    and not is_mostly_by_fence(leaves)
+}
+
+spec fn is_sampled(leaves: [Leaf], block: Block) -> Bool {
+  any one in leaves {
+    any other in leaves {
+      block_of(one.plant) == block and block_of(other.plant) == block and one.plant != other.plant
+    }
+  }
+}
+
+spec fn is_crowded(leaves: [Leaf], block: Block) -> Bool {
+  leaves.count(leaf => block_of(leaf.plant) == block) > leaves.size / 3
+}
+
+spec fn is_mostly_by_fence(leaves: [Leaf]) -> Bool {
+  leaves.count(leaf => leaf.plant.is_beside_fence()) > leaves.size / 2
 }
 
 fn has_two_plants(leaves: [Leaf], block: Block) -> Bool {

@@ -19,12 +19,30 @@ pub table Direction | rows: Int | places: Int {
 
 // Returns none where the fence is in the way.
 pub fn Plant.neighbor(self, direction: Direction) -> Plant? {
+  claim (result is none) == match direction {
+    :north => @row == 0
+    :south => @row == 7
+    :west => @place == 0
+    :east => @place == 23
+  }
+
+  claim if result is some(next) {
+    (next.row - @row, next.place - @place) == match direction {
+      :north => (-1, 0)
+      :south => (1, 0)
+      :west => (0, -1)
+      :east => (0, 1)
+    }
+  }
+
   row = try Row.of(@row + direction.rows)
   place = try Place.of(@place + direction.places)
   Plant { row, place }
 }
 
 pub fn Plant.is_beside_fence(self) -> Bool {
+  claim result == any direction: Direction { @neighbor(direction) is none }
+
   @row == 0 or @row == row_count - 1 or @place == 0 or @place == plants_per_row - 1
 }
 
@@ -57,6 +75,11 @@ pub fn Leaf.index(self) -> Size {
   claim result < leaf_count
 
   (@plant.row * plants_per_row + @plant.place) * leaves_per_plant + @number - 1
+}
+
+// No two leaves share a place in a yard's counts.
+pub proof fn indexes_differ(one: Leaf, other: Leaf) {
+  claim (one.index() == other.index()) == (one == other)
 }
 
 expect all_leaves().map(leaf => leaf.index()) == List.filled_by(leaf_count, index => index)

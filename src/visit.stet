@@ -28,10 +28,26 @@ pub type Visit {
   // What she wrote down is what's on the leaf, and no leaf is written down twice.
   claim every sample in @samples { sample.insects == @hidden.insects_on(sample.leaf) }
   claim every sample in @samples { @samples.count(other => other.leaf == sample.leaf) == 1 }
+  // She walks from the gate a plant at a time, and only samples plants that she has stood at.
+  claim @route.first() == gate and @route.last() == @position
+  claim every stop in 1..@route.size { is_one_step(@route[stop - 1], @route[stop]) }
+  claim every sample in @samples { @route.has(sample.leaf.plant) }
+  // No step or leaf comes free, to her or to a pattern.
+  claim 1000 * (walking_seconds(@route) + 15 * @samples.size) <= @allowance.ms() - @time_left.ms()
   // Nothing that she does changes the insects or the allowance.
   claim every method {
     identical(@hidden, old @hidden) and @allowance == old @allowance
   }
+
+spec fn is_one_step(from: Plant, to: Plant) -> Bool {
+  (to.row - from.row).abs() + (to.place - from.place).abs() == 1
+}
+
+spec fn walking_seconds(route: [Plant]) -> Int {
+  if route.size < 2 { return 0 }
+  is_along_row = route[route.size - 1].row == route[route.size - 2].row
+  walking_seconds(route[..route.size - 1]) + if is_along_row { 5 } else { 8 }
+}
 
 pub fn Visit.new(take hidden: Yard, allowance: Allowance) -> Visit {
   claim result.time_left == allowance
@@ -42,6 +58,8 @@ pub fn Visit.new(take hidden: Yard, allowance: Allowance) -> Visit {
 }
 
 pub fn step_time(direction: Direction) -> Duration {
+  claim result == if direction.rows == 0 { 5s } else { 8s }
+
   match direction {
     :east | :west => time_along_row
     :north | :south => time_across_row
@@ -68,11 +86,11 @@ pub fn Visit.walk(edit self, direction: Direction) {
 // Looks at a leaf of the plant where she stands. A second look takes as long as the first.
 pub fn Visit.turn_leaf(edit self, number: LeafNumber) -> Insects {
   spec turned = Leaf { plant: (old @position), number }
-  claim succeeds == (time_per_leaf <= old @time_left)
+  claim succeeds == (15s <= old @time_left)
   claim if fails { identical(self, old self) }
   claim @position == old @position and @route == old @route
   claim if succeeds {
-    result == @hidden.insects_on(turned) and @time_left == old @time_left - time_per_leaf
+    result == @hidden.insects_on(turned) and @time_left == old @time_left - 15s
   }
 
   claim if succeeds {
@@ -92,6 +110,9 @@ pub fn Visit.turn_leaf(edit self, number: LeafNumber) -> Insects {
 
 // Returns none if she hasn't turned this leaf.
 pub fn Visit.seen_on(self, leaf: Leaf) -> Insects? {
+  claim (result is none) == not @samples.any(sample => sample.leaf == leaf)
+  claim if result is some(seen) { seen == @hidden.insects_on(leaf) }
+
   @samples.first_where(sample => sample.leaf == leaf)?.insects
 }
 
