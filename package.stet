@@ -8,6 +8,6 @@ limits src/main.stet
   only src/verdict, src/review, src/patterns may use src/visit.Visit.true_yard
   only src/outing, src/patterns may use src/visit.Visit.turn_leaf
   only src/exercise may use src/growth.grow
-  only src/outing, src/trials may use src/exercise.Exercise.grow
+  only src/app, src/trials may use src/exercise.Exercise.grow
   only src/review may use src/verdict.judge
-  only src/app may use src/outing.Outing.new, src/review.Review.new
+  only src/app may use src/review.Review.new

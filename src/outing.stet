@@ -2,6 +2,7 @@
 import ./exercise { Exercise }
 import ./layout { Direction, LeafNumber, Leaf }
 import ./visit { Refusal, Sample, Visit }
+import ./yard { Yard }
 
 // What came of her last action.
 pub type Notice =
@@ -12,20 +13,25 @@ pub type Notice =
   | no_leaf_left
   | refused(Refusal)
 
-pub data Outing {
-  exercise: Exercise,
-  yard_number: Int,
-  visit: Visit,
-  notice: Notice = :arrived,
-  is_deciding: Bool = false,
+pub type Outing {
+  pub readonly exercise: Exercise,
+  pub readonly yard_number: Int,
+  pub readonly visit: Visit,
+  pub readonly notice: Notice = :arrived,
+  pub is_deciding: Bool = false,
+}
+  claim @visit.allowance == @exercise.allowance
+  // The leaf in her hand is one that she has turned, with the insects that she wrote down.
+  claim if @notice is :turned(sample) | :turned_again(sample) { @visit.samples.has(sample) }
+
+pub fn Outing.new(chosen: Exercise, yard_number: Int, take hidden: Yard) -> Outing {
+  Outing { exercise: chosen, yard_number, visit: Visit.new(hidden, chosen.allowance) }
 }
 
-pub fn Outing.new(chosen: Exercise, yard_number: Int) -> Outing {
-  Outing {
-    exercise: chosen,
-    yard_number,
-    visit: Visit.new(chosen.grow(yard_number), chosen.allowance),
-  }
+pub spec fn Outing.continues(self, earlier: Outing) -> Bool {
+  @exercise == earlier.exercise
+    and @yard_number == earlier.yard_number
+    and @visit.continues(earlier.visit)
 }
 
 // The leaf that she has just turned over, if that was her last action.
@@ -34,11 +40,19 @@ pub fn Outing.leaf_in_hand(self) -> Sample? {
 }
 
 pub fn Outing.walk(edit self, direction: Direction) {
+  claim @continues(old self)
+
   @notice = :walked
   @visit.walk(direction) catch refusal { @notice = :refused(refusal) }
 }
 
 pub fn Outing.turn_leaf(edit self, number: LeafNumber) {
+  claim @continues(old self)
+
+  // She's told that she has checked a leaf before just when it adds nothing to her sample.
+  claim if @notice is :turned(_) { @visit.samples.size == (old self).visit.samples.size + 1 }
+  claim if @notice is not :turned(_) { @visit.samples == (old self).visit.samples }
+
   leaf = Leaf { plant: @visit.position, number }
   is_new = @visit.seen_on(leaf) is none
   insects = @visit.turn_leaf(number) catch refusal {
@@ -51,6 +65,8 @@ pub fn Outing.turn_leaf(edit self, number: LeafNumber) {
 }
 
 pub fn Outing.turn_next_leaf(edit self) {
+  claim @continues(old self)
+
   if @visit.next_unturned_leaf() is some(leaf) {
     @turn_leaf(leaf.number)
   } else {

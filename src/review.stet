@@ -66,6 +66,14 @@ pub fn Review.new(ended: Outing, decision: Decision) -> Review {
   }
 }
 
+// Whether the answer was judged by this outing's threshold and by the whole of its yard.
+pub spec fn Review.judges(self, walked: Outing) -> Bool {
+  @exercise == walked.exercise
+    and identical(@yard, walked.visit.true_yard())
+    and @verdict.truth == @yard.truth()
+    and walked.exercise.threshold().decide(@verdict.truth) == @verdict.needed
+}
+
 fn Walk.new(title: Str, take found: Survey, yards: [Yard], threshold: Threshold) -> Walk {
   trials_right = trials.times_right(found.leaves, yards, threshold)
   Walk { title, survey: found, trials_right }

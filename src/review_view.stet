@@ -11,6 +11,14 @@ import ./verdict { Verdict }
 import ./wording
 
 pub fn show(edit shown: Review) {
+  // Looking through the review changes none of its findings.
+  claim identical(shown, Review {
+    ..old shown,
+    page: shown.page,
+    selected_walk: shown.selected_walk,
+    layer: shown.layer,
+  })
+
   // Both pages state the threshold of her exercise, and the map is marked by it.
   spec hers = (old shown).exercise.threshold()
   claim before answer(_, stated) { stated == hers }

@@ -5,7 +5,6 @@ import ./app { App }
 import ./exercise { Exercise }
 import ./outing { Outing }
 import ./view
-import ./visit { Visit }
 import ./yard { Yard }
 
 pub const enter = "\r"
@@ -17,9 +16,8 @@ pub const left = "\x1b[D"
 
 // Starts an exercise in this yard, in place of the one that its number would grow.
 pub fn app_in(hidden: Yard, exercise: Exercise = :first_walk, yard_number: Int = 1) -> App {
-  visit = Visit.new(hidden, exercise.allowance)
   App {
-    screen: :walking(Outing { exercise, yard_number, visit }),
+    screen: :walking(Outing.new(exercise, yard_number, hidden)),
     exercise,
     next_yard_number: yard_number + 1,
   }

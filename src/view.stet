@@ -10,6 +10,15 @@ const screen_height = 24
 
 // This runs again after every key, so the screens change the state only inside a key's handler.
 pub fn show(edit state: App) {
+  // Whatever she types, her visit goes on until it's reviewed.
+  claim if (old state).screen is :walking(before) {
+    match state.screen {
+      :walking(after) => after.continues(before)
+      :reviewing(shown) => shown.judges(before)
+      :menu => false
+    }
+  }
+
   ui.with_size((columns, rows) => {
     if columns < screen_width or rows < screen_height {
       ui.text(

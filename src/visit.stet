@@ -49,6 +49,15 @@ spec fn walking_seconds(route: [Plant]) -> Int {
   walking_seconds(route[..route.size - 1]) + if is_along_row { 5 } else { 8 }
 }
 
+// Whether this is the same visit, later on: no insect has changed, no sample is lost, and no time
+// has come back.
+pub spec fn Visit.continues(self, earlier: Visit) -> Bool {
+  identical(@hidden, earlier.hidden)
+    and @allowance == earlier.allowance
+    and @time_left <= earlier.time_left
+    and every sample in earlier.samples { @samples.has(sample) }
+}
+
 pub fn Visit.new(take hidden: Yard, allowance: Allowance) -> Visit {
   claim result.time_left == allowance
     and result.allowance == allowance

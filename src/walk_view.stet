@@ -28,6 +28,8 @@ table key_for(decision: Decision) -> Char {
 
 // Returns her recommendation, once she makes it.
 pub fn show(edit current: Outing) -> Decision? {
+  claim current.continues(old current)
+
   // The screen and its box state the threshold of her exercise, and the map is marked by it.
   spec hers = (old current).exercise.threshold()
   claim before wording.show_threshold(stated) { stated == hers }
