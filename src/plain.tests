@@ -1,6 +1,6 @@
 // Slow, obvious versions of the rules, written from NOTES.md, for the tests to compare the screens
 // with. They share no logic with the program, so that one slip can't change both.
-import ./layout { Leaf }
+import ./layout { Leaf, Plant }
 import ./yard { Yard }
 
 pub data Count { leaves: Int = 0, aphids: Int = 0, ladybugs: Int = 0 }
@@ -45,4 +45,61 @@ pub fn is_covered(leaves: [Leaf]) -> Bool {
   }
 
   leaves.count(leaf => leaf.plant.row is 0 | 7 or leaf.plant.place is 0 | 23) <= leaves.size / 2
+}
+
+pub fn Count.ladybug_share(self) -> Text {
+  if @ladybugs == 0 { return "no ladybugs" }
+  if @aphids == 0 { return "ladybugs, and no aphids" }
+  share = (@aphids + @ladybugs - 1) / @ladybugs
+  if share == 1 { "1 ladybug per 1 aphid" } else { "1 ladybug per {share} aphids" }
+}
+
+pub fn Count.summary(self) -> Text {
+  if @leaves == 0 { return "nothing, since no leaf was turned" }
+  "{@average()} aphids a leaf, {@ladybug_share()}"
+}
+
+// How the map marks a plant, as its legend says.
+pub fn mark(aphids: Int, leaves: Int, aphids_per_leaf: Int) -> Text {
+  match 2 * aphids / (leaves * aphids_per_leaf) {
+    0 => "."
+    1 => "o"
+    2..=3 => "O"
+    4..=7 => "#"
+    else => "%"
+  }
+}
+
+pub data Scout { seconds: Int, row: Int = 7, place: Int = 0, turned: List<Leaf> = [] }
+
+pub fn Scout.leaf(self, number: Int) -> Leaf {
+  Leaf { plant: Plant { row: @row, place: @place }, number }
+}
+
+pub fn Scout.press(edit self, key: Char) {
+  match key {
+    'h' => @step(0, -1, 5)
+    'l' => @step(0, 1, 5)
+    'k' => @step(-1, 0, 8)
+    'j' => @step(1, 0, 8)
+    ' ' => if [1, 2, 3, 4].first_where(number => not @turned.has(@leaf(number))) is some(number) {
+      @turn(number)
+    }
+    '1'..='4' => @turn(Int(key) - Int('0'))
+    else => {}
+  }
+}
+
+fn Scout.step(edit self, rows: Int, places: Int, seconds: Int) {
+  if 0 <= @row + rows < 8 and 0 <= @place + places < 24 and seconds <= @seconds {
+    @row += rows
+    @place += places
+    @seconds -= seconds
+  }
+}
+
+fn Scout.turn(edit self, number: Int) {
+  if @seconds < 15 { return }
+  @seconds -= 15
+  _ = @turned.push_unique(@leaf(number))
 }

@@ -1,0 +1,107 @@
+// Plays whole visits from the menu to the review, and compares each screen with the plain rules.
+import random
+import ./app { App }
+import ./exercise { Exercise }
+import ./layout { all_plants }
+import ./plain { Scout }
+import ./screens { box_lines, down, enter, escape, plain_lines, press }
+import ./terms { statement, terms_of }
+import ./yard { Yard }
+
+fn expect_panel(screen: Str, scout: Scout, yard: Yard) {
+  lines = plain_lines(screen)
+  expect lines[0].contains(" {scout.seconds / 60}:{(scout.seconds % 60).zero_pad(2)} left")
+  expect lines[1].ends_with("Row {scout.row + 1}, plant {scout.place + 1}")
+  for number in 1..=4 {
+    leaf = scout.leaf(number)
+    on_leaf = plain.count(yard, [leaf])
+    aphids = on_leaf.aphids.with_noun("aphid", "aphids")
+    counted = "{aphids}, {on_leaf.ladybugs.with_noun("ladybug", "ladybugs")}"
+    expect lines[1 + number].ends_with(
+      "[{number}] {if scout.turned.has(leaf) { counted } else { "not turned" }}"
+    )
+  }
+
+  found = plain.count(yard, scout.turned)
+  expect lines[15].ends_with("Notebook: {found.leaves.with_noun("leaf", "leaves")}")
+  expect lines[16].ends_with(" {found.average()} aphids a leaf")
+  expect lines[17].ends_with(" {found.ladybug_share()}")
+  expect lines[19].starts_with("Time's up") == (scout.seconds < 15)
+}
+
+fn expect_map(screen: Str, scout: Scout, yard: Yard, limit: Int) {
+  cells = screen.lines().map(line => line.char_list())
+  for plant in all_plants() {
+    found = plain.count(yard, scout.turned.filter(leaf => leaf.plant == plant))
+    mark = if plant == scout.leaf(1).plant {
+      "@"
+    } else if found.leaves == 0 {
+      "♣"
+    } else {
+      plain.mark(found.aphids, found.leaves, limit)
+    }
+
+    expect "{cells[2 * plant.row + 2][2 * plant.place + 2]}" == mark
+  }
+}
+
+fn expect_review(screen: Str, scout: Scout, yard: Yard, limit: Int, said: Str) {
+  lines = plain_lines(screen)
+  truth = plain.count_all(yard)
+  is_right = truth.answer(limit) == said
+  expect lines[1].starts_with("Answer: {if is_right { "right" } else { "wrong" }} You said {said},")
+  expect lines[3] == "The yard: {truth.summary()}"
+  expect lines[4] == "You found: {plain.count(yard, scout.turned).summary()}"
+  expect lines[6].starts_with(
+    if plain.is_covered(scout.turned) { "Coverage: good" } else { "Coverage: poor" }
+  )
+}
+
+// Types each run of keys, and opens and closes the box between them.
+fn play(chosen: Exercise, yard_number: Int, runs: [Text], key: Str, said: Str) -> Scout {
+  terms = terms_of(chosen)
+  yard = chosen.grow(yard_number)
+  var state = App.new(yard_number), scout = Scout { seconds: 60 * terms.minutes }
+  _ = press(edit state, down.repeat(Int(chosen)) + enter)
+
+  for run in runs {
+    for typed in run.chars { scout.press(typed) }
+    screen = press(edit state, run)
+    expect_panel(screen, scout, yard)
+    expect_map(screen, scout, yard, terms.aphids)
+
+    expect box_lines(press(edit state, enter))
+      == ["You found {plain.count(yard, scout.turned).summary()}."]
+        + statement(terms.aphids)
+        + ["t treat w wait r return Esc keep scouting"]
+    expect press(edit state, escape) == screen
+  }
+
+  expect_review(press(edit state, enter + key), scout, yard, terms.aphids, said)
+  scout
+}
+
+const answers: List<(Text, Text)> = [("t", "Treat"), ("w", "Wait"), ("r", "Return")]
+
+// Samples two plants in each block, in 8 minutes and 15 seconds.
+fn covering_walk() -> Text { "kkl1" + "lll2".repeat(7) + "kkk3" + "hhh4".repeat(7) }
+
+// Lists of generated keys are too short to cover the yard or use up the time, so a seed draws them.
+test "any visit shows what the plain rules say" (chosen: Exercise, yard_number: u32, seed: u32) {
+  var rng = random.new(seed), runs = List<Text>()
+  if rng.chance(0.5) { runs.push(covering_walk()) }
+  for _ in 0..rng.below(12) {
+    keys = List.filled_by(1 + rng.below(20), _ => "hjkkll  1234x".char_list()[rng.below(13)])
+    runs.push(keys.map(key => "{key}").join(""))
+  }
+
+  (key, said) = answers[rng.below(3)]
+  _ = play(chosen, yard_number, runs, key, said)
+}
+
+test "in every exercise she can cover the yard, spend her last second and still recommend" {
+  (key, said) = each(answers)
+  runs: List<Text> = [covering_walk(), "4".repeat(50), " 1", "lhlh", "kjl1 "]
+  scout = play(each(Exercise.all), 3, runs, key, said)
+  expect scout.seconds == 0 and plain.is_covered(scout.turned)
+}
