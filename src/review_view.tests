@@ -1,5 +1,5 @@
 import ./app { App }
-import ./screens { app_in, enter, escape, press }
+import ./screens { app_in, enter, escape, plain_lines, press }
 import ./tally { Insects }
 import ./yard { Yard }
 
@@ -96,4 +96,56 @@ test "the longest review fits on the screen, and an empty sample is never right"
   screen = press(edit state, "1l1{enter}w")
   expect screen.contains("Reliability is how often") and not screen.contains("…")
   expect press(edit state, "n{enter}w").contains("✗ nothing  ✗ poor        0 of 100")
+}
+
+// The lines of the finding on coverage, after this walk.
+fn coverage_report(walk: Str, aphids: u16, key: Str) -> List<Text> {
+  var state = app_with(aphids, 0)
+  lines = plain_lines(press(edit state, walk + enter + key))[6..]
+  copy lines[..lines.find("") else panic("a blank line follows it")]
+}
+
+test "coverage names just the faults that it has, whatever the yard and her answer" {
+  (walk, report): (Text, List<Text>) = each(
+    (good_walk(), ["Coverage: good You sampled every block, and leaned on none."]),
+    (
+      copy good_walk().trim_suffix("1"),
+      ["Coverage: poor Fewer than two plants were sampled in A."],
+    ),
+    (good_walk() + "234l1234", ["Coverage: poor Over a third of your leaves came from block A."]),
+    (
+      good_walk() + "kk" + "1234llllll".repeat(4) + "1",
+      ["Coverage: poor Over half of your leaves came from beside the fence."],
+    ),
+    (
+      "kl1l1llll1l1",
+      [
+        "Coverage: poor Fewer than two plants were sampled in A, B, C, D, G, H.",
+        "Over a third of your leaves came from block E, and from block F.",
+      ],
+    ),
+  )
+  expect coverage_report(walk, each(u16(0), u16(9)), each("t", "w")) == report
+}
+
+test "the lesson tells a poor sample from bad luck and from a misreading" {
+  (is_covered, is_right, is_sample_right, expected) = each(
+    (true, true, true, "That's good scouting"),
+    (true, true, false, "You were right, though your sample pointed the other way"),
+    (true, false, true, "Your own sample pointed to the right answer"),
+    (true, false, false, "Your sample was fair but unlucky"),
+    (false, true, true, "You were right this time"),
+    (false, true, false, "You were right this time"),
+    (false, false, true, "Your own sample pointed to the right answer"),
+    (false, false, false, "Your sample didn't stand for the yard"),
+  )
+
+  // The yard needs treating, and she only turns first leaves.
+  var state = app_in(Yard.filled_by(leaf => Insects {
+    aphids: if leaf.number == 1 and not is_sample_right { 0 } else { 20 },
+    ladybugs: 0,
+  }))
+
+  walk = if is_covered { good_walk() } else { "1" }
+  expect press(edit state, "{walk}{enter}{if is_right { "t" } else { "w" }}").contains(expected)
 }

@@ -1,5 +1,10 @@
-import ./screens { app_in, down, enter, press }
+import ./app { App }
+import ./exercise { Exercise }
+import ./layout { Plant, all_plants }
+import ./plain
+import ./screens { app_in, down, draw, enter, plain_lines, press }
 import ./tally { Insects }
+import ./terms { terms_of }
 import ./yard { Yard }
 
 // The aphids are in the east, and the ladybugs in the west.
@@ -32,4 +37,58 @@ test "Tab goes back to the findings" {
   var state = app_in(divided_yard())
   expect not press(edit state, "{enter}w\t").contains("Answer:")
   expect press(edit state, "\t").contains("Answer:")
+}
+
+fn mark_at(screen: Str, plant: Plant) -> Text {
+  "{screen.lines()[2 * plant.row + 2].char_list()[2 * plant.place + 2]}"
+}
+
+test "every plant is marked by all four of its leaves, and b goes back to the aphids" {
+  chosen = each(Exercise.all)
+  limit = terms_of(chosen).aphids
+  var state = App { exercise: chosen, next_yard_number: 5 }
+  aphids = press(edit state, "{enter}{enter}w\t")
+  ladybugs = press(edit state, "b")
+  expect press(edit state, "b") == aphids
+
+  yard = chosen.grow(5)
+  for plant in all_plants() {
+    found = plain.count(yard, plant.leaves())
+    expect mark_at(aphids, plant) == plain.mark(found.aphids, 4, limit)
+    expect mark_at(ladybugs, plant) == plain.mark(20 * found.ladybugs, 4, limit)
+  }
+}
+
+// The plants that are drawn in reverse video, in the order of `all_plants`.
+fn highlighted_plants(edit state: App) -> List<Plant> {
+  cells = draw(edit state, "")
+    .runs()
+    .map(line => line.flat_map(run => List.filled(run.text.char_count(), run.style.reverse)))
+  all_plants().filter(plant => cells[2 * plant.row + 2][2 * plant.place + 2])
+}
+
+test "each route highlights just the plants that it sampled, and has its own counts" {
+  var state = App.new(5)
+  _ = press(edit state, "{enter}l1llkk23{enter}w\t")
+  :reviewing(shown) = copy state.screen else panic("she has recommended")
+  yard = Exercise.first_walk.grow(5)
+  truth = plain.count_all(yard)
+
+  for walk in shown.walks {
+    leaves = walk.survey.leaves
+    expect highlighted_plants(edit state)
+      == all_plants().filter(plant => leaves.any(leaf => leaf.plant == plant))
+
+    lines = plain_lines(press(edit state, ""))
+    for (top, title, counted) in [
+      (8, walk.title[..], plain.count(yard, leaves)),
+      (12, "The truth", truth),
+    ] {
+      expect lines[top].ends_with("{title}: {counted.leaves} leaves")
+      expect lines[top + 1].ends_with(" {counted.average()} aphids a leaf")
+      expect lines[top + 2].ends_with(" {counted.ladybug_share()}")
+    }
+
+    _ = press(edit state, down)
+  }
 }
