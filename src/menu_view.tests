@@ -1,4 +1,5 @@
-import ./screens { down, enter, press }
+import ./screens { down, enter, plain_lines, press }
+import ./terms { terms_of }
 
 test "the chosen exercise's threshold is stated before the walk and during it" {
   var state = App.new(1)
@@ -16,4 +17,17 @@ test "each exercise starts with its own allowance" {
   var state = App.new(1)
   expect not press(edit state, down.repeat(index)).contains("…")
   expect press(edit state, enter).contains("{time} left")
+}
+
+test "the menu states the times and the standard for coverage that she'll be held to" {
+  var state = App.new(1)
+  lines = plain_lines(press(edit state, ""))
+  for listed in Exercise.all {
+    expect lines.has("│ {terms_of(listed).title} {terms_of(listed).minutes}:00 │")
+  }
+
+  expect lines.has("A step takes 5s along a row or 8s across, and a leaf takes 15s.")
+  expect lines.join(" ").contains(
+    "two plants or more in each of the blocks A to H. Take at most a third of your leaves from one block, and half from beside the fence."
+  )
 }

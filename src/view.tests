@@ -7,6 +7,13 @@ test "a terminal that's too small says so, and keys spend no time there" {
   expect press(edit state, "").contains("18:00 left")
 }
 
+test "the box and the review are kept too, while the terminal is too small" {
+  var state = App.new(1)
+  before = press(edit state, each("\rl1\r", "\rl1\rw", "\rl1\rw\t"))
+  _ = press(edit state, "t\tbnm", (79, 24))
+  expect press(edit state, "") == before
+}
+
 test "the screen is centered in a large terminal" {
   var state = App.new(1)
   expect press(edit state, "", (100, 30)).lines()[3].starts_with("          Scouting")

@@ -147,7 +147,11 @@ pub fn Visit.tally(self) -> Tally {
   Tally.from_counts(@samples.map(sample => sample.insects))
 }
 
-pub fn Visit.has_time_for_leaf(self) -> Bool { @time_left >= time_per_leaf }
+pub fn Visit.has_time_for_leaf(self) -> Bool {
+  claim result == (15s <= @time_left)
+
+  @time_left >= time_per_leaf
+}
 
 fn Visit.spend(edit self, time: Duration) {
   require time >= 0s

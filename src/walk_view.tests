@@ -61,3 +61,24 @@ test "a leaf looks the same when she comes back to it, and is put down when she 
   expect first_look.contains("●") and not press(edit state, "1l").contains("●")
   expect press(edit state, "h2").lines()[6..14].join("\n") == first_look
 }
+
+test "the notice and the picture show the leaf that she has just turned" {
+  var state = app_in(Yard.filled_by(leaf => Insects { aphids: 7, ladybugs: u16(leaf.number) }))
+  screen = press(edit state, "13")
+  expect screen.contains("Leaf 3 has 7 aphids, 3 ladybugs.") and screen.count("●") == 3
+}
+
+test "with 15 seconds left she can turn a leaf" {
+  var state = app_in(Yard.filled_by(by_leaf_number))
+  screen = press(edit state, "1".repeat(71))
+  expect screen.contains("0:15 left") and not screen.contains("Time's up")
+  expect press(edit state, "2").contains("[2] 20 aphids")
+}
+
+test "with 14 seconds left she can only walk" {
+  var state = app_in(Yard.filled_by(by_leaf_number))
+  screen = press(edit state, "1".repeat(70) + "kj" + each("2", " "))
+  expect screen.contains("0:14 left") and screen.contains("Time's up")
+  expect screen.contains("[2] not turned") and not screen.contains("●")
+  expect press(edit state, "l").contains("0:09 left")
+}
