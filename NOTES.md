@@ -31,7 +31,7 @@
 - Yards are grown about a fifth or more away from the threshold, so a fair sample is usually right.
   When a fair sample misleads her, the answer is still wrong, and the review calls it unlucky.
 - In "First walk", the plants by the gate are always made unlike the rest of the yard. In the other
-  exercises they are in 40% of yards.
+  exercises they are in 40% of yards. With those that differ by chance, it comes to about 70%.
 - "By the gate" turns every leaf of the nearest plants until its time is up. The other patterns
   space evenly along their routes as many leaves as they have time for.
 - Reliability turns the same leaves in 100 fixed yards of the same exercise. It doesn't replay how she

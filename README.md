@@ -25,25 +25,47 @@ It needs a terminal of at least 80 by 24.
 q quits from anywhere. Nothing is saved.
 
 ## What's proved
-These hold for every yard and every walk:
+These hold for every exercise, yard and walk:
 - A leaf has the same insects for the whole visit, and turning it gives exactly those.
 - A leaf counts once in your sample however often you check it, and none that you turn is left out.
-- A step or a leaf is allowed just when there's time for it and the fence isn't in the way. You never
-  spend more than the allowance, and an action that's refused changes nothing. Where the fence is, and
-  what each action costs, are only tested.
-- Your answer is right just when it's what the exercise's threshold calls for, given the totals of
-  the whole yard. Your sample has no say in that.
+- A step takes 5 seconds along a row or 8 across, and a leaf takes 15. Each is allowed just when
+  there's time for it and the fence isn't in the way, and one that's refused changes nothing. You
+  never spend more than the exercise's allowance.
+- Until the review, no key changes your yard or exercise, takes a sample away or gives time back.
+  Which key does what is only tested.
+- A recommendation is reviewed however little time is left. It's right just when it's what the
+  exercise's threshold calls for, given the totals of the whole yard. Your sample has no say in that.
+- That same threshold is the one given to the code that states it under the map, in the box that asks
+  for your recommendation and in the review's answer, and to the maps' marks and legends. The words
+  that come out are only tested, and so are the menu and the review's table.
 - The rounded average and ladybug ratio never fall on the other side of the threshold from the exact ones.
-- Coverage is good just when the sampled leaves meet the standard on the menu. Your answer and the
-  insects have no say in that. Which plants are in a block, or beside the fence, is only tested.
-- Walking a standard pattern leaves the yard and the allowance as they were given, under the same
-  limit on time. That the review gives it yours is only tested.
+- Coverage is good just when the sampled leaves meet the standard on the menu, and each fault is
+  found just when it's there. Your answer and the insects have no say in that.
+- The standard patterns walk your yard, with your whole allowance. They start at the gate, move a
+  plant at a time, sample only where they've stood, and get no step or leaf for less than you do.
+  That they follow their routes and use their time is only tested.
+- Each route's reliability is scored on its own leaves, with the threshold and 100 yards of your
+  exercise. Counting the yards that it gets right is only tested.
+- Looking through the review changes none of its findings.
+
+The proofs are about calls that return, and don't rule out a panic. Indexes and arithmetic that the
+compiler couldn't prove safe are checked at run time, and so is that a pattern stays inside the fence.
+
+## What the compiler enforces
+The yard's screen, with its box and all that they call, never fetches the whole yard, totals it or
+grows it again, and only its handler for keys looks at a leaf. package.stet also lists the modules
+that may grow, fetch or judge a yard, and no screen is among them. This closes the known ways to
+leak an unturned leaf. It isn't a proof that there's no other.
 
 ## What's only tested
-- The screens and the keys: that they show those results and state the threshold that's used, give
-  away nothing about an unturned leaf, and let you recommend after the time is up.
-- Growing yards: they're patchy, repeat by number, and need each answer about equally often.
-- The patterns' routes, and the reliability scores.
+- That the screens give away nothing about an unturned leaf. The same keys are typed in two yards
+  that share only the turned leaves, and have different numbers, and the screens have to match.
+- That the screens show the results above, and let you recommend after the time is up. Whole visits
+  in all four exercises are compared with a plain version of the rules, in src/plain.tests.
+- Each exercise's threshold and allowance.
+- Growing yards: they're patchy, repeat by number, keep away from the threshold, need each answer
+  about equally often, and have a misleading gate as often as they should.
+- The patterns' routes, and that you can copy each by hand and get its row of the table.
+- Taking over the terminal, and putting it back.
 
-Indexes and arithmetic that the compiler couldn't prove safe are checked at run time.
 NOTES.md has the open questions, and the rules that SPEC.md leaves out.

@@ -4,7 +4,7 @@ stet 55 sha384:26ddffcae810c9e652173bd82c143449b901fbec22662ef3d37be99e9c436ea6b
 limits src/main.stet
   may run nothing
 
-  // These are the ways to learn what's on a leaf that she hasn't turned. No screen is listed.
+  // Each of these could give away a leaf that she hasn't turned, so no screen is listed.
   only src/verdict, src/review, src/patterns may use src/visit.Visit.true_yard
   only src/outing, src/patterns may use src/visit.Visit.turn_leaf
   only src/exercise may use src/growth.grow

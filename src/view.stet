@@ -19,6 +19,10 @@ pub fn show(edit state: App) {
     }
   }
 
+  claim if (old state).screen is :reviewing(before) and state.screen is :reviewing(after) {
+    after.verdict == before.verdict and after.walks == before.walks
+  }
+
   ui.with_size((columns, rows) => {
     if columns < screen_width or rows < screen_height {
       ui.text(

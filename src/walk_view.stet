@@ -36,8 +36,9 @@ pub fn show(edit current: Outing) -> Decision? {
   claim before heat.show_legend(_, stated) { stated == hers }
   claim before heat.of(_, _, used) { used == hers }
 
-  // It can't fetch the yard or grow it again, and a leaf is only read when a key turns it.
+  // It can't fetch the yard, total it or grow it again, and only its keys look at a leaf.
   claim never uses Visit.true_yard
+  claim never uses Yard.truth
   claim never uses growth.grow
   claim never uses Yard.insects_on except [handle_keys]
 
