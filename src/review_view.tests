@@ -149,3 +149,14 @@ test "the lesson tells a poor sample from bad luck and from a misreading" {
   walk = if is_covered { good_walk() } else { "1" }
   expect press(edit state, "{walk}{enter}{if is_right { "t" } else { "w" }}").contains(expected)
 }
+
+test "an answer that her sample didn't point to isn't put down to bad luck" {
+  // The yard needs treating, her sample says to wait, and she says that she'll return.
+  var state = app_in(Yard.filled_by(leaf => Insects {
+    aphids: if leaf.number == 1 { 0 } else { 20 },
+    ladybugs: 0,
+  }))
+
+  expect plain_lines(press(edit state, "{good_walk()}{enter}r"))[8]
+    == "Your sample pointed the wrong way, and your answer didn't follow it either."
+}
