@@ -3,6 +3,7 @@ import extra/term_ui as ui
 import ./comparison_view
 import ./coverage { Block, Coverage }
 import ./heat
+import ./lesson
 import ./palette
 import ./review { Page, Review }
 import ./threshold { Threshold }
@@ -45,11 +46,10 @@ table page_keys(page: Page) -> Str {
 
 fn findings(shown: Review) {
   judged = shown.verdict
-  is_sample_right = judged.found.suggested == judged.needed
   ui.column(gap: 1, () => {
     answer(judged, shown.exercise.threshold())
     spread(judged.found.coverage)
-    ui.text(lesson(judged.found.coverage.is_good(), judged.is_right(), is_sample_right))
+    ui.text(lesson.of(judged).message)
     comparison_view.show(shown)
   })
 }
@@ -100,13 +100,4 @@ fn spread(measured: Coverage) {
 fn block_names(blocks: [Block]) -> Text {
   if blocks.size == Block.all.size { return "every block" }
   blocks.map(block => block.letter()).join(", ")
-}
-
-table lesson(is_covered: Bool, is_right: Bool, is_sample_right: Bool) -> Str {
-  true  | true  | true  => "That's good scouting: a fair sample, and the answer that it pointed to."
-  true  | true  | false => "You were right, though your sample pointed the other way."
-  true  | false | false => "Your sample was fair but unlucky. More plants make that rarer."
-  false | true  | _     => "You were right this time, but that sample couldn't show it."
-  false | false | false => "Your sample didn't stand for the yard. Spread it through every block."
-  _     | false | true  => "Your own sample pointed to the right answer. Check it against the threshold."
 }

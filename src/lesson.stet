@@ -1,0 +1,37 @@
+// What the review tells her to learn from her visit.
+import ./verdict { Verdict }
+
+pub table Lesson | message: Str {
+  well_done      | "That's good scouting: a fair sample, and the answer that it pointed to."
+  right_anyway   | "You were right, though your sample pointed the other way."
+  misled         | "Your sample was fair but unlucky. More plants make that rarer."
+  lucky          | "You were right this time, but that sample couldn't show it."
+  poor_sample    | "Your sample didn't stand for the yard. Spread it through every block."
+  misread        | "Your own sample pointed to the right answer. Check it against the threshold."
+}
+
+pub fn of(judged: Verdict) -> Lesson {
+  spec has_covered = judged.found.coverage.is_good()
+  spec has_followed_sample = judged.found.suggested == judged.decision
+
+  // She's praised, or her mistake is excused, just when she covered the yard and followed her
+  // sample.
+  claim (result == :well_done) == (has_covered and has_followed_sample and judged.is_right())
+  claim (result == :misled) == (has_covered and has_followed_sample and not judged.is_right())
+
+  // No lesson contradicts the findings on her answer and her coverage.
+  claim (result is :well_done | :right_anyway | :lucky) == judged.is_right()
+  claim if result is :lucky | :poor_sample { not has_covered }
+
+  found = judged.found
+  choose(found.coverage.is_good(), judged.is_right(), found.suggested == judged.needed)
+}
+
+table choose(is_covered: Bool, is_right: Bool, is_sample_right: Bool) -> Lesson {
+  true  | true  | true  => :well_done
+  true  | true  | false => :right_anyway
+  true  | false | false => :misled
+  false | true  | _     => :lucky
+  false | false | false => :poor_sample
+  _     | false | true  => :misread
+}
