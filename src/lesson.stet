@@ -8,30 +8,36 @@ pub table Lesson | message: Str {
   lucky          | "You were right this time, but that sample couldn't show it."
   poor_sample    | "Your sample didn't stand for the yard. Spread it through every block."
   misread        | "Your own sample pointed to the right answer. Check it against the threshold."
+  both_wrong     | "Your sample pointed the wrong way, and your answer didn't follow it either."
 }
 
 pub fn of(judged: Verdict) -> Lesson {
   spec has_covered = judged.found.coverage.is_good()
   spec has_followed_sample = judged.found.suggested == judged.decision
 
-  // She's praised, or her mistake is excused, just when she covered the yard and followed her
-  // sample.
+  // She's praised, or excused, just when she covered the yard and followed her sample.
   claim (result == :well_done) == (has_covered and has_followed_sample and judged.is_right())
   claim (result == :misled) == (has_covered and has_followed_sample and not judged.is_right())
 
-  // No lesson contradicts the findings on her answer and her coverage.
+  // No lesson contradicts the findings on her answer, her coverage or her sample.
   claim (result is :well_done | :right_anyway | :lucky) == judged.is_right()
   claim if result is :lucky | :poor_sample { not has_covered }
+  claim if result == :misread { judged.found.suggested == judged.needed }
+  claim if result is :right_anyway | :poor_sample | :both_wrong {
+    judged.found.suggested != judged.needed
+  }
 
-  found = judged.found
-  choose(found.coverage.is_good(), judged.is_right(), found.suggested == judged.needed)
+  is_covered = judged.found.coverage.is_good()
+  suggested = judged.found.suggested
+  choose(is_covered, judged.is_right(), suggested == judged.needed, suggested == judged.decision)
 }
 
-table choose(is_covered: Bool, is_right: Bool, is_sample_right: Bool) -> Lesson {
-  true  | true  | true  => :well_done
-  true  | true  | false => :right_anyway
-  true  | false | false => :misled
-  false | true  | _     => :lucky
-  false | false | false => :poor_sample
-  _     | false | true  => :misread
+table choose(is_covered: Bool, is_right: Bool, is_sample_right: Bool, is_followed: Bool) -> Lesson {
+  true  | true  | true  | _     => :well_done
+  true  | true  | false | _     => :right_anyway
+  true  | false | false | true  => :misled
+  true  | false | false | false => :both_wrong
+  false | true  | _     | _     => :lucky
+  false | false | false | _     => :poor_sample
+  _     | false | true  | _     => :misread
 }
