@@ -160,3 +160,16 @@ test "an answer that her sample didn't point to isn't put down to bad luck" {
   expect plain_lines(press(edit state, "{good_walk()}{enter}r"))[8]
     == "Your sample pointed the wrong way, and your answer didn't follow it either."
 }
+
+test "a scout who lingers at the worst plants isn't told that her sample was fair" {
+  // The yard can wait, as one leaf from each of her plants would have shown.
+  var state = app_in(Yard.filled_by(leaf => Insects {
+    aphids: if leaf.plant.place < 6 { 20 } else { 0 },
+    ladybugs: 0,
+  }))
+
+  walk = "kkl1234lll1234" + "lll1".repeat(6) + "kkk1" + "hhh1".repeat(5) + "hhh1234hhh1234"
+  lines = plain_lines(press(edit state, "{walk}{enter}t"))
+  expect lines[1].starts_with("Answer: wrong") and lines[6].starts_with("Coverage: good")
+  expect lines[8] == "Your sample misled you. That's bad luck, unless you favored some plants."
+}
