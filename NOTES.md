@@ -29,7 +29,8 @@
   of the leaves, and at most half came from beside the fence. Walking past a plant doesn't sample it.
 - She may recommend without turning a leaf. Her answer is judged as usual, and her coverage is poor.
 - Yards are grown about a fifth or more away from the threshold, so a fair sample is usually right.
-  When a fair sample misleads her, the answer is still wrong, and the review calls it unlucky.
+- If she covers the yard and follows a sample that misleads her, the answer is still wrong. The review
+  says that it's bad luck unless she favored some plants, and never calls a sample fair.
 - In "First walk", the plants by the gate are always made unlike the rest of the yard. In the other
   exercises they are in 40% of yards. With those that differ by chance, it comes to about 70%.
 - "By the gate" turns every leaf of the nearest plants until its time is up. The other patterns

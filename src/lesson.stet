@@ -1,10 +1,11 @@
 // What the review tells her to learn from her visit.
 import ./verdict { Verdict }
 
+// A sample with good coverage can still be biased, so no message calls one fair.
 pub table Lesson | message: Str {
-  well_done      | "That's good scouting: a fair sample, and the answer that it pointed to."
+  well_done      | "That's good scouting: you covered the yard, and followed your sample."
   right_anyway   | "You were right, though your sample pointed the other way."
-  misled         | "Your sample was fair but unlucky. More plants make that rarer."
+  misled         | "Your sample misled you. That's bad luck, unless you favored some plants."
   lucky          | "You were right this time, but that sample couldn't show it."
   poor_sample    | "Your sample didn't stand for the yard. Spread it through every block."
   misread        | "Your own sample pointed to the right answer. Check it against the threshold."

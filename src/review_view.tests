@@ -74,7 +74,7 @@ test "a fair sample that misleads her is called unlucky, but her answer is still
   }))
 
   screen = press(edit state, "{good_walk()}{enter}w")
-  expect screen.contains("Answer: wrong") and screen.contains("fair but unlucky")
+  expect screen.contains("Answer: wrong") and screen.contains("That's bad luck")
 }
 
 test "the patterns walk her yard, and are set beside her walk and the truth" {
@@ -133,7 +133,7 @@ test "the lesson tells a poor sample from bad luck and from a misreading" {
     (true, true, true, "That's good scouting"),
     (true, true, false, "You were right, though your sample pointed the other way"),
     (true, false, true, "Your own sample pointed to the right answer"),
-    (true, false, false, "Your sample was fair but unlucky"),
+    (true, false, false, "Your sample misled you. That's bad luck"),
     (false, true, true, "You were right this time"),
     (false, true, false, "You were right this time"),
     (false, false, true, "Your own sample pointed to the right answer"),
