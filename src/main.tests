@@ -49,3 +49,11 @@ test "a yard number that's out of range is refused" {
   Env.arguments = ["--yard", each("-1", "4294967296", "north")]
   expect main() == 2
 }
+
+test "Esc closes the box even if the next key comes right behind it" {
+  run_as_written()
+  Stdin.after(1s, "\r\r")
+  Stdin.after(2s, "\x1bl")
+  Stdin.after(3s, "q")
+  expect main() == 0 and Stdout.out.contains("Row 8, plant 2")
+}
