@@ -2,6 +2,7 @@
 import sockets { FakeSignals }
 import system { FakeEnv, FakeLog, FakeStdin, FakeStdout }
 import unix { FakeTerminal }
+import ./screens { enter, escape, press, right, up }
 
 with Env = FakeEnv.new(),
   Log = FakeLog.new(),
@@ -56,4 +57,36 @@ test "Esc closes the box even if the next key comes right behind it" {
   Stdin.after(2s, "\x1bl")
   Stdin.after(3s, "q")
   expect main() == 0 and Stdout.out.contains("Row 8, plant 2")
+}
+
+// The screen that she reaches from the open box, with this long between her keys.
+fn screen_after(keys: [Text], pause: Duration) -> Text {
+  var state = App.new(1)
+  _ = press(edit state, enter + enter)
+  for at, key in keys { Stdin.after(1s + pause * at, key) }
+  Stdin.after(2s + pause * keys.size, "q")
+  _ = run_on_screen(edit state)
+  press(edit state, "")
+}
+
+const keyboard: List<Text> = [
+  escape,
+  enter,
+  up,
+  right,
+  "\t",
+  "k",
+  "l",
+  " ",
+  "2",
+  "w",
+  "b",
+  "n",
+  "m",
+]
+
+test "keys do the same however quickly they arrive" (choices: List<u8>) {
+  run_as_written()  // A key that's lost or late would rightly change the screen.
+  keys = choices.first_items(12).map(choice => keyboard[choice % keyboard.size])
+  expect screen_after(keys, each(0ms, 10ms)) == screen_after(keys, 1s)
 }
