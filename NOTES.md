@@ -38,4 +38,5 @@
 - Reliability turns the same leaves in 100 fixed yards of the same exercise. It doesn't replay how she
   would have reacted to what she found.
 - Each new yard has the next number. Yards with one number differ from exercise to exercise.
+- Keys do the same however quickly they're typed, so Alt with a key counts as Esc and then that key.
 - In a terminal that's smaller than 80 by 24, the visit is kept, and the keys for playing do nothing.

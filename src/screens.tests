@@ -26,7 +26,7 @@ pub fn app_in(hidden: Yard, exercise: Exercise = :first_walk, yard_number: Int =
 // Types the keys, and returns what's then on the screen.
 pub fn draw(edit state: App, keys: Str, size: (Int, Int) = (80, 24)) -> Frame {
   var session = ui.Session.new(size)
-  session.send_keys(keys)
+  session.send_keys(keys, uses_alt: false)
   session.render((edit provider) => with ui.View = edit provider { view.show(edit state) })
 }
 
