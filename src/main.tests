@@ -90,3 +90,11 @@ test "keys do the same however quickly they arrive" (choices: List<u8>) {
   keys = choices.first_items(12).map(choice => keyboard[choice % keyboard.size])
   expect screen_after(keys, each(0ms, 10ms)) == screen_after(keys, 1s)
 }
+
+test "the yard after the last one has a number that --yard accepts" {
+  run_as_written()
+  Env.arguments = ["--yard", "4294967295"]
+  Stdin.after(1s, "\r\rwn")
+  Stdin.after(2s, "q")
+  expect main() == 0 and Stdout.out.contains("First walk, yard 0 ")
+}
