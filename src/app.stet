@@ -1,14 +1,19 @@
 // The state of the trainer, and how it moves from screen to screen. Nothing here draws.
 import ./exercise { Exercise }
-import ./outing { Outing }
+import ./outing { Outing, YardNumber }
 import ./review { Review }
 import ./threshold { Decision }
 import ./visit { Visit }
 
 pub type Screen = menu | walking(Outing) | reviewing(Review)
-pub data App { screen: Screen = :menu, exercise: Exercise = :first_walk, next_yard_number: Int }
 
-pub fn App.new(first_yard_number: Int) -> App { App { next_yard_number: first_yard_number } }
+pub data App {
+  screen: Screen = :menu,
+  exercise: Exercise = :first_walk,
+  next_yard_number: YardNumber,
+}
+
+pub fn App.new(first_yard_number: YardNumber) -> App { App { next_yard_number: first_yard_number } }
 
 // Begins the chosen exercise in a yard that she hasn't seen.
 pub fn App.start(edit self) {

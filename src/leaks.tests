@@ -14,7 +14,7 @@ const fillings = [
 ]
 
 // Returns the text and styles on the screen, apart from the yard's number.
-fn seen_after(edit state: App, keys: [Text], yard_number: Int) -> List<List<Run>> {
+fn seen_after(edit state: App, keys: [Text], yard_number: u32) -> List<List<Run>> {
   var frame = draw(edit state, "")
   for key in keys { frame = draw(edit state, key) }
   frame.runs().map(line => line.map(run => {
@@ -24,7 +24,7 @@ fn seen_after(edit state: App, keys: [Text], yard_number: Int) -> List<List<Run>
 
 // Types the keys in a real yard, and in one that shares only the leaves that they turn. That one
 // has another number too, since a screen could grow a yard again from its number.
-fn expect_no_leak(chosen: Exercise, yard_number: Int, keys: [Text], filling: Insects) {
+fn expect_no_leak(chosen: Exercise, yard_number: u32, keys: [Text], filling: Insects) {
   var state = App { exercise: chosen, next_yard_number: yard_number }
   state.start()
   seen = seen_after(edit state, keys, yard_number)
@@ -47,11 +47,11 @@ const keyboard: List<Text> = [
   "h", "j", "k", "k", "l", "l", " ", "1", "2", "3", "4", "\r", "\x1b", "\t", "b", "n", "m",
 ]
 
-type YardNumber = Int where 10_000 <= it < 99_999  // Both yards' titles are then as wide.
+type FiveDigits = u32 where 10_000 <= it < 99_999  // Both yards' titles are then as wide.
 
 test "nothing that she types gives a leaf away" (
   chosen: Exercise,
-  yard_number: YardNumber,
+  yard_number: FiveDigits,
   choices: List<u8>,
 ) {
   typed = choices.first_items(40).map(choice => keyboard[choice % keyboard.size])

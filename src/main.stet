@@ -7,11 +7,12 @@ import screen_io { ScreenIo }
 import terminal
 import extra/term_ui as ui
 import ./app { App }
+import ./outing { YardNumber }
 import ./view
 
 // Trains a crop scout to sample a hop yard for aphids.
 data Options {
-  yard: u32?,  // start with yard number N, and not one that's chosen at random
+  yard: YardNumber?,  // start with yard number N, and not one that's chosen at random
 }
 
 Options is cli.Cli { yard as "--yard N" }
@@ -40,12 +41,7 @@ fn run_on_screen(edit app: App) -> ui.Ending {
 
 fn main() -> u8 {
   options = cli.read<Options>("hopyard") catch e { return cli.report(e) }
-  first_yard_number = if options.yard is some(number) {
-    Int(number)
-  } else {
-    Random.below(random_yard_count)
-  }
-
+  first_yard_number = options.yard else u32(Random.below(random_yard_count))
   var app = App.new(first_yard_number)
   ending = run_on_screen(edit app) catch e {
     return io.report(1, "hopyard: can't use the terminal: {e}")

@@ -4,6 +4,9 @@ import ./layout { Direction, LeafNumber, Leaf }
 import ./visit { Refusal, Sample, Visit }
 import ./yard { Yard }
 
+// The number of a yard that she can walk, and can ask for again with --yard.
+pub type YardNumber = u32
+
 // What came of her last action.
 pub type Notice =
   | arrived
@@ -15,7 +18,7 @@ pub type Notice =
 
 pub type Outing {
   pub readonly exercise: Exercise,
-  pub readonly yard_number: Int,
+  pub readonly yard_number: YardNumber,
   pub readonly visit: Visit,
   pub readonly notice: Notice = :arrived,
   pub is_deciding: Bool = false,
@@ -24,7 +27,7 @@ pub type Outing {
   // The leaf in her hand is one that she has turned, with the insects that she wrote down.
   claim if @notice is :turned(sample) | :turned_again(sample) { @visit.samples.has(sample) }
 
-pub fn Outing.new(chosen: Exercise, yard_number: Int, take hidden: Yard) -> Outing {
+pub fn Outing.new(chosen: Exercise, yard_number: YardNumber, take hidden: Yard) -> Outing {
   Outing { exercise: chosen, yard_number, visit: Visit.new(hidden, chosen.allowance) }
 }
 

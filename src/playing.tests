@@ -58,7 +58,7 @@ fn expect_review(screen: Str, scout: Scout, yard: Yard, limit: Int, said: Str) {
 }
 
 // Types each run of keys, and opens and closes the box between them.
-fn play(chosen: Exercise, yard_number: Int, runs: [Text], key: Str, said: Str) -> Scout {
+fn play(chosen: Exercise, yard_number: u32, runs: [Text], key: Str, said: Str) -> Scout {
   terms = terms_of(chosen)
   yard = chosen.grow(yard_number)
   var state = App.new(yard_number), scout = Scout { seconds: 60 * terms.minutes }

@@ -1,7 +1,7 @@
 // All that the review shows, which is worked out once when she recommends, and where she is in it.
 import ./exercise { Exercise }
 import ./heat { Layer }
-import ./outing { Outing }
+import ./outing { Outing, YardNumber }
 import ./patterns { Pattern }
 import ./survey { Survey }
 import ./threshold { Decision, Threshold }
@@ -14,7 +14,7 @@ pub data Walk { title: Text, survey: Survey, trials_right: Size }
 
 pub data Review {
   exercise: Exercise,
-  yard_number: Int,
+  yard_number: YardNumber,
   yard: Yard,
   verdict: Verdict,
   // Hers comes first, and then the standard patterns.

@@ -3,7 +3,7 @@ import extra/term_ui as ui
 import extra/tui { Frame }
 import ./app { App }
 import ./exercise { Exercise }
-import ./outing { Outing }
+import ./outing { Outing, YardNumber }
 import ./view
 import ./yard { Yard }
 
@@ -15,7 +15,7 @@ pub const right = "\x1b[C"
 pub const left = "\x1b[D"
 
 // Starts an exercise in this yard, in place of the one that its number would grow.
-pub fn app_in(hidden: Yard, exercise: Exercise = :first_walk, yard_number: Int = 1) -> App {
+pub fn app_in(hidden: Yard, exercise: Exercise = :first_walk, yard_number: YardNumber = 1) -> App {
   App {
     screen: :walking(Outing.new(exercise, yard_number, hidden)),
     exercise,
