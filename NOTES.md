@@ -37,6 +37,7 @@
   space evenly along their routes as many leaves as they have time for.
 - Reliability turns the same leaves in 100 fixed yards of the same exercise. It doesn't replay how she
   would have reacted to what she found.
-- Each new yard has the next number. Yards with one number differ from exercise to exercise.
+- Each new yard has the next number, and 0 follows 4294967295, the last that `--yard` accepts.
+- Yards with one number differ from exercise to exercise.
 - Keys do the same however quickly they're typed, so Alt with a key counts as Esc and then that key.
 - In a terminal that's smaller than 80 by 24, the visit is kept, and the keys for playing do nothing.

@@ -26,7 +26,7 @@ pub fn App.start(edit self) {
     )
 
   @screen = :walking(Outing.new(@exercise, @next_yard_number, @exercise.grow(@next_yard_number)))
-  @next_yard_number += 1
+  @next_yard_number = @next_yard_number +% 1
 }
 
 pub fn App.recommend(edit self, decision: Decision) {
