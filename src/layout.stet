@@ -63,6 +63,9 @@ pub type LeafNumber = Int where 1 <= it <= leaves_per_plant
 pub data Leaf { plant: Plant, number: LeafNumber }
 
 pub fn Plant.leaves(self) -> List<Leaf> {
+  claim result.size == 4
+    and every at, leaf in result { leaf.plant == self and leaf.number == at + 1 }
+
   var leaves = List<Leaf>()
   for number in 1..=leaves_per_plant { leaves.push(Leaf { plant: self, number }) }
   leaves

@@ -1,7 +1,7 @@
 // An exercise that's under way: the visit, and what the screen has to remember about it.
 import ./exercise { Exercise }
 import ./layout { Direction, LeafNumber, Leaf }
-import ./visit { Refusal, Sample, Visit }
+import ./visit { Refusal, Sample, Visit, step_time }
 import ./yard { Yard }
 
 // The number of a yard that she can walk, and can ask for again with --yard.
@@ -37,6 +37,15 @@ pub spec fn Outing.continues(self, earlier: Outing) -> Bool {
     and @visit.continues(earlier.visit)
 }
 
+// Whether she has turned just this leaf, for 15 seconds, or had no time to and lost nothing.
+spec fn Outing.has_tried(self, earlier: Visit, leaf: Leaf) -> Bool {
+  if earlier.time_left < 15s { return identical(@visit, earlier) }
+  @leaf_in_hand() is some(sample)
+    and sample.leaf == leaf
+    and @visit.time_left == earlier.time_left - 15s
+    and @visit.route == earlier.route
+}
+
 // The leaf that she has just turned over, if that was her last action.
 pub fn Outing.leaf_in_hand(self) -> Sample? {
   if @notice is :turned(sample) | :turned_again(sample) { sample } else { none }
@@ -45,12 +54,24 @@ pub fn Outing.leaf_in_hand(self) -> Sample? {
 pub fn Outing.walk(edit self, direction: Direction) {
   claim @continues(old self)
 
+  // She takes exactly one step if she can, and otherwise loses nothing.
+  spec earlier = (old self).visit
+  claim if earlier.position.neighbor(direction) is some(next)
+      and step_time(direction) <= earlier.time_left {
+    @visit.route == earlier.route + [next]
+      and @visit.time_left == earlier.time_left - step_time(direction)
+      and @visit.samples == earlier.samples
+  } else {
+    identical(@visit, earlier) and @notice is :refused(_)
+  }
+
   @notice = :walked
   @visit.walk(direction) catch refusal { @notice = :refused(refusal) }
 }
 
 pub fn Outing.turn_leaf(edit self, number: LeafNumber) {
   claim @continues(old self)
+  claim @has_tried((old self).visit, Leaf { plant: (old self).visit.position, number })
 
   // She's told that she has checked a leaf before just when it adds nothing to her sample.
   claim if @notice is :turned(_) { @visit.samples.size == (old self).visit.samples.size + 1 }
@@ -69,6 +90,13 @@ pub fn Outing.turn_leaf(edit self, number: LeafNumber) {
 
 pub fn Outing.turn_next_leaf(edit self) {
   claim @continues(old self)
+
+  spec earlier = (old self).visit
+  claim if earlier.next_unturned_leaf() is some(next) {
+    @has_tried(earlier, next)
+  } else {
+    identical(@visit, earlier)
+  }
 
   if @visit.next_unturned_leaf() is some(leaf) {
     @turn_leaf(leaf.number)

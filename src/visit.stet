@@ -132,6 +132,11 @@ pub fn Visit.sampled_leaves(self) -> List<Leaf> {
 }
 
 pub fn Visit.next_unturned_leaf(self) -> Leaf? {
+  claim if result is some(next) { next.plant == @position and @seen_on(next) is none }
+  claim if result is none {
+    every leaf in @position.leaves() { @seen_on(leaf) is not none }
+  }
+
   @position.leaves().first_where(leaf => @seen_on(leaf) is none)
 }
 
