@@ -74,6 +74,11 @@ pub spec fn Review.judges(self, walked: Outing) -> Bool {
     and walked.exercise.threshold().decide(@verdict.truth) == @verdict.needed
 }
 
+// Whether the two differ only in where she's looking.
+pub spec fn Review.has_findings_of(self, other: Review) -> Bool {
+  identical(self, Review { ..other, page: @page, selected_walk: @selected_walk, layer: @layer })
+}
+
 fn Walk.new(title: Str, take found: Survey, yards: [Yard], threshold: Threshold) -> Walk {
   trials_right = trials.times_right(found.leaves, yards, threshold)
   Walk { title, survey: found, trials_right }

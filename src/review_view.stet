@@ -13,12 +13,7 @@ import ./wording
 
 pub fn show(edit shown: Review) {
   // Looking through the review changes none of its findings.
-  claim identical(shown, Review {
-    ..old shown,
-    page: shown.page,
-    selected_walk: shown.selected_walk,
-    layer: shown.layer,
-  })
+  claim shown.has_findings_of(old shown)
 
   // Both pages state the threshold of her exercise, and the map is marked by it.
   spec hers = (old shown).exercise.threshold()

@@ -20,7 +20,7 @@ pub fn show(edit state: App) {
   }
 
   claim if (old state).screen is :reviewing(before) and state.screen is :reviewing(after) {
-    after.verdict == before.verdict and after.walks == before.walks
+    after.has_findings_of(before)
   }
 
   ui.with_size((columns, rows) => {

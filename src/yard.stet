@@ -8,7 +8,12 @@ pub fn Yard.filled_by(insects_on: fn(Leaf) -> Insects) -> Yard {
   Yard { counts: all_leaves().map(leaf => insects_on(leaf)) }
 }
 
-pub fn Yard.insects_on(self, leaf: Leaf) -> Insects { @counts[leaf.index()] }
+pub fn Yard.insects_on(self, leaf: Leaf) -> Insects {
+  // Each leaf has its own entry among the counts that make up the truth.
+  claim result == @counts[96 * leaf.plant.row + 4 * leaf.plant.place + leaf.number - 1]
+
+  @counts[leaf.index()]
+}
 
 pub fn Yard.tally_on(self, plant: Plant) -> Tally {
   Tally.from_counts(plant.leaves().map(leaf => @insects_on(leaf)))
