@@ -61,6 +61,11 @@ test "nothing that she types gives a leaf away" (
   }
 }
 
+test "nothing is given away at any plant of the yard" {
+  walk = "k".repeat(each(0..8)) + "l".repeat(each(0..24))
+  expect_no_leak(:first_walk, 11, [walk, "1"], fillings[2])
+}
+
 test "the menu says nothing about the yard that comes next" (one: u32, another: u32) {
   choice = down.repeat(each(0..4))
   var state = App.new(one), other = App.new(another)

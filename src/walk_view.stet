@@ -75,6 +75,9 @@ pub fn show(edit current: Outing) -> Decision? {
 }
 
 fn handle_keys(edit current: Outing) {
+  // This can turn a leaf in a copy of her visit, so it mustn't draw anything.
+  claim never uses ui.View except [ui.is_pressed]
+
   for direction in Direction.all {
     for key in keys_for(direction) {
       if ui.is_pressed(key) { current.walk(direction) }
