@@ -7,6 +7,15 @@
   to catch up, and otherwise treat. "Return" is not accepted as a way to say "I'm not sure".
 - **What is her estimate?** It's the average of the leaves that she turned. She doesn't type one.
 - **Is the allowance real time?** No. Only walking and turning leaves spend it, so thinking is free.
+- **Should coverage be stricter?** It's good with a third of the leaves from the gate's block and a
+  third from the next, on a route that's right in only 35 of 100 yards. It's also good when she turns
+  extra leaves wherever she finds aphids, which has her act on most yards that could wait. A lower
+  limit for a block, or one for a plant, would catch those, but would fail some sound walks too.
+- **How often should the gate mislead?** Outside "First walk" it's made to in 40% of yards, but with
+  those that differ by chance it does in about 70%. The other 60% could be grown with a typical gate.
+- **Should the true map show the blocks' borders?** Its shading covers them, and only their letters
+  are left. Dots would help her find a block that she missed, but look like the mark for few aphids.
+- **Should q ask first during a visit?** It quits at once, and it's next to w, for Wait.
 - **Are the numbers right for a real yard?** The thresholds, the times and the standard for coverage
   were chosen for teaching. No agronomist has checked them.
 
@@ -32,7 +41,7 @@
 - If she covers the yard and follows a sample that misleads her, the answer is still wrong. The review
   says that it's bad luck unless she favored some plants, and never calls a sample fair.
 - In "First walk", the plants by the gate are always made unlike the rest of the yard. In the other
-  exercises they are in 40% of yards. With those that differ by chance, it comes to about 70%.
+  exercises they are in 40% of yards.
 - "By the gate" turns every leaf of the nearest plants until its time is up. The other patterns
   space evenly along their routes as many leaves as they have time for.
 - Reliability turns the same leaves in 100 fixed yards of the same exercise. It doesn't replay how she

@@ -31,6 +31,8 @@ These hold for every exercise, yard and walk:
 - A step takes 5 seconds along a row or 8 across, and a leaf takes 15. Each is allowed just when
   there's time for it and the fence isn't in the way, and one that's refused changes nothing. You
   never spend more than the exercise's allowance.
+- Asking for a step or a leaf takes just that one. Asking for the next leaf turns one that you haven't
+  turned on this plant, or costs nothing if there's none.
 - Until the review, no key changes your yard or exercise, takes a sample away or gives time back.
   Which key does what is only tested.
 - A recommendation is reviewed however little time is left. It's right just when it's what the
@@ -46,6 +48,8 @@ These hold for every exercise, yard and walk:
   That they follow their routes and use their time is only tested.
 - Each route's reliability is scored on its own leaves, with the threshold and 100 yards of your
   exercise. Counting the yards that it gets right is only tested.
+- The review calls it good scouting, or says that your sample misled you, just when you covered the
+  yard and gave the answer that your sample pointed to. Showing that lesson is only tested.
 - Looking through the review changes none of its findings.
 
 The proofs are about calls that return, and don't rule out a panic. Indexes and arithmetic that the
@@ -53,9 +57,10 @@ compiler couldn't prove safe are checked at run time, and so is that a pattern s
 
 ## What the compiler enforces
 The yard's screen, with its box and all that they call, never fetches the whole yard, totals it or
-grows it again, and only its handler for keys looks at a leaf. package.stet also lists the modules
-that may grow, fetch or judge a yard, and no screen is among them. This closes the known ways to
-leak an unturned leaf. It isn't a proof that there's no other.
+grows it again. Only its handler for keys looks at a leaf, and that can't draw. package.stet also
+lists the modules that may grow, fetch or judge a yard, and no screen is among them. This isn't a
+proof that nothing leaks. For example, only tests would stop the outer view from reviewing a copy of
+your visit early.
 
 ## What's only tested
 - That the screens give away nothing about an unturned leaf. The same keys are typed in two yards
@@ -66,6 +71,7 @@ leak an unturned leaf. It isn't a proof that there's no other.
 - Growing yards: they're patchy, repeat by number, keep away from the threshold, need each answer
   about equally often, and have a misleading gate as often as they should.
 - The patterns' routes, and that you can copy each by hand and get its row of the table.
+- That keys do the same however quickly you type them.
 - Taking over the terminal, and putting it back.
 
 NOTES.md has the open questions, and the rules that SPEC.md leaves out.
