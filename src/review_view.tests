@@ -173,3 +173,35 @@ test "a scout who lingers at the worst plants isn't told that her sample was fai
   expect lines[1].starts_with("Answer: wrong") and lines[6].starts_with("Coverage: good")
   expect lines[8] == "Your sample misled you. That's bad luck, unless you favored some plants."
 }
+
+// The findings on "First walk" in this yard, after she takes this walk and gives this answer.
+fn findings_in(yard_number: u32, walk: Str, key: Str) -> List<Text> {
+  var state = App.new(yard_number)
+  plain_lines(press(edit state, "{enter}{walk}{enter}{key}"))
+}
+
+// Takes 24 of its 36 leaves from the gate's block and the next.
+const lopsided_walk = "k1234l1234l1234llll1234l1234l1234kkllll1l1lllll1l1k1h1hhhhh1h1hhhhh1h1h1h1"
+
+test "a sample that's mostly from near the gate is poor, even if her answer is right" {
+  lines = findings_in(5, lopsided_walk, "t")
+  expect lines[1].starts_with("Answer: right")
+  expect lines[6..9] == [
+    "Coverage: poor Your leaves were uneven: 12 from block E, and 2 from block A.",
+    "",
+    "You were right, but don't count on it. Spread your sample evenly next time.",
+  ]
+  expect lines[12].starts_with("Your walk 36 9.1 ") and lines[12].ends_with("✗ poor 39 of 100")
+}
+
+test "turning every leaf wherever the first is bad makes a poor sample" {
+  walk = "kkl1234lll1lll1lll1lll1lll1234lll1234lll1kkk1hhh1hhh1234hhh1234hhh1234hhh1hhh1hhh1"
+  lines = findings_in(33, walk, "t")
+  expect lines[1].starts_with("Answer: wrong")
+  expect lines[6..9] == [
+    "Coverage: poor Your leaves were uneven: 8 from block C, and 2 from block A.",
+    "",
+    "Your sample didn't stand for the yard. Spread it evenly through every block.",
+  ]
+  expect lines[11].starts_with("The truth 768 5.1 ") and lines[12].starts_with("Your walk 34 8.5 ")
+}
