@@ -51,6 +51,11 @@ pub fn measure(leaves: [Leaf]) -> Coverage {
     leaves.any(leaf => leaf.plant.place >= 18 and leaf.plant.row < 4)
   }
 
+  // Nor is anyone who took over two fifths of her leaves from the quarter that's by the gate.
+  claim if result.is_good() {
+    5 * leaves.count(leaf => leaf.plant.place < 12 and leaf.plant.row >= 4) <= 2 * leaves.size
+  }
+
   Coverage {
     thin_blocks: Block.all.filter(block => not has_two_plants(leaves, block)),
     crowded_blocks: Block.all.filter(
@@ -61,7 +66,8 @@ pub fn measure(leaves: [Leaf]) -> Coverage {
 }
 
 spec fn meets_standard(leaves: [Leaf]) -> Bool {
-  (every block: Block { is_sampled(leaves, block) and not is_crowded(leaves, block) })
+  (every block: Block { is_sampled(leaves, block) })
+    and is_even(leaves)
     and not is_mostly_by_fence(leaves)
 }
 
@@ -71,6 +77,16 @@ spec fn is_sampled(leaves: [Leaf], block: Block) -> Bool {
       block_of(one.plant) == block and block_of(other.plant) == block and one.plant != other.plant
     }
   }
+}
+
+spec fn is_even(leaves: [Leaf]) -> Bool {
+  every one: Block {
+    every other: Block { leaves_from(leaves, one) <= 2 * leaves_from(leaves, other) }
+  }
+}
+
+spec fn leaves_from(leaves: [Leaf], block: Block) -> Int {
+  leaves.count(leaf => block_of(leaf.plant) == block)
 }
 
 spec fn is_crowded(leaves: [Leaf], block: Block) -> Bool {

@@ -1,4 +1,6 @@
-import ./layout { all_plants }
+import random
+import ./layout { all_leaves, all_plants }
+import ./plain
 
 fn first_leaves(plants: [Plant]) -> List<Leaf> { plants.map(plant => Leaf { plant, number: 1 }) }
 
@@ -42,3 +44,19 @@ test "half of the leaves may be beside the fence, and no more" {
 }
 
 test "no leaves cover nothing" { expect measure([]).thin_blocks.size == 8 }
+
+// Generated lists of leaves seldom reach every block, so a seed draws samples near the limit.
+test "however the leaves are shared among the blocks, coverage is as the plain rules say" (
+  seed: u32,
+) {
+  var rng = random.new(seed), leaves = List<Leaf>()
+  fewest = rng.below(6)
+  for block in Block.all {
+    var in_block = all_leaves().filter(leaf => block_of(leaf.plant) == block)
+    rng.shuffle(edit in_block)
+    leaves.extend(in_block[..fewest + rng.below(fewest + 2)])
+  }
+
+  rng.shuffle(edit leaves)
+  expect measure(leaves).is_good() == plain.is_covered(leaves)
+}

@@ -35,15 +35,18 @@ pub fn Count.average(self) -> Text {
 }
 
 pub fn is_covered(leaves: [Leaf]) -> Bool {
+  var counts = List<Int>()
   for north in [0, 4] {
     for west in [0, 6, 12, 18] {
       plants = leaves
         .map(leaf => (leaf.plant.row, leaf.plant.place))
         .filter(((row, place)) => north <= row < north + 4 and west <= place < west + 6)
-      if Set.of(plants).size < 2 or plants.size > leaves.size / 3 { return false }
+      if Set.of(plants).size < 2 { return false }
+      counts.push(plants.size)
     }
   }
 
+  if counts.any(one => counts.any(other => one > 2 * other)) { return false }
   leaves.count(leaf => leaf.plant.row is 0 | 7 or leaf.plant.place is 0 | 23) <= leaves.size / 2
 }
 
