@@ -7,10 +7,6 @@
   to catch up, and otherwise treat. "Return" is not accepted as a way to say "I'm not sure".
 - **What is her estimate?** It's the average of the leaves that she turned. She doesn't type one.
 - **Is the allowance real time?** No. Only walking and turning leaves spend it, so thinking is free.
-- **Should coverage be stricter?** It's good with a third of the leaves from the gate's block and a
-  third from the next, on a route that's right in only 35 of 100 yards. It's also good when she turns
-  extra leaves wherever she finds aphids, which has her act on most yards that could wait. A lower
-  limit for a block, or one for a plant, would catch those, but would fail some sound walks too.
 - **How often should the gate mislead?** Outside "First walk" it's made to in 40% of yards, but with
   those that differ by chance it does in about 70%. The other 60% could be grown with a typical gate.
 - **Should the true map show the blocks' borders?** Its shading covers them, and only their letters
@@ -27,6 +23,8 @@
 5. Poor coverage and a wrong answer are reported separately, and neither affects the other.
 6. Until I recommend, the screen tells me nothing about a leaf that I haven't turned.
 7. The standard patterns walk the same yard as I did, with the same allowance and the same costs.
+8. My coverage is good just when my leaves meet the standard on the menu, whatever insects they had
+   and whatever I answered.
 
 ## Other rules
 - A yard has 8 rows of 24 plants, with 4 leaves in reach on each. The gate is at the southwest corner.
@@ -34,8 +32,11 @@
 - "Time's up" is shown once there's no time for another leaf. Nothing is recommended for her.
 - A count that's exactly on the threshold has reached it. One ladybug per 20 aphids is enough.
 - Averages are rounded down to a tenth, and aphids per ladybug are rounded up.
-- Coverage is good if each of the 8 blocks has two sampled plants or more, no block gave over a third
-  of the leaves, and at most half came from beside the fence. Walking past a plant doesn't sample it.
+- Coverage is good if each of the 8 blocks has two sampled plants or more, no block gave more than
+  twice as many leaves as another, and at most half of the leaves came from beside the fence. The
+  patterns are held to that too. Walking past a plant doesn't sample it.
+- The finding on uneven leaves names the block that gave most, and then the one that gave fewest, even
+  if that's 0. Ties go to the earlier letter. It isn't shown if she turned no leaf.
 - She may recommend without turning a leaf. Her answer is judged as usual, and her coverage is poor.
 - Yards are grown about a fifth or more away from the threshold, so a fair sample is usually right.
 - If she covers the yard and follows a sample that misleads her, the answer is still wrong. The review

@@ -8,6 +8,13 @@ The review says whether your answer was right and, separately, whether you cover
 your route and estimate beside the truth and five standard walking patterns, and shows how often each
 route would work in a hundred other yards.
 
+## Its limits
+Coverage is judged by where your leaves were: two plants or more in each of the eight blocks, no block
+with more than twice as many leaves as another, and at most half from beside the fence. That can't
+tell why you chose them. So a mild bias still passes, such as turning one more leaf wherever the first
+is bad, and a few sound walks fail, such as one that happens to take five leaves from one block and
+two from another.
+
 ## Running it
 It needs a terminal of at least 80 by 24.
 
@@ -42,7 +49,11 @@ These hold for every exercise, yard and walk:
   that come out are only tested, and so are the menu and the review's table.
 - The rounded average and ladybug ratio never fall on the other side of the threshold from the exact ones.
 - Coverage is good just when the sampled leaves meet the standard on the menu, and each fault is
-  found just when it's there. Your answer and the insects have no say in that.
+  found just when it's there. Your answer and the insects have no say in that. An uneven sample is
+  put down to the blocks that gave most and fewest, with their true counts, and ties go to the earlier
+  letter. The menu's words and the findings' are only tested.
+- A sample with good coverage has a leaf from the block farthest from the gate, and at most two fifths
+  of its leaves from the gate's block and the next, E and F.
 - The standard patterns walk your yard, with your whole allowance. They start at the gate, move a
   plant at a time, sample only where they've stood, and get no step or leaf for less than you do.
   That they follow their routes and use their time is only tested.

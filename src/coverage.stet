@@ -19,17 +19,23 @@ pub fn block_of(plant: Plant) -> Block {
   Block.all[plant.row / rows_per_block * blocks_across + plant.place / places_per_block]
 }
 
+// How many of a sample's leaves came from one block.
+pub data Share { block: Block, leaves: Size }
+
+// The blocks that gave the most leaves and the fewest.
+pub data Extremes { most: Share, fewest: Share }
+
 pub data Coverage {
   // The blocks in which fewer than two plants were sampled.
   thin_blocks: List<Block>,
-  // The blocks that gave more than a third of the leaves.
-  crowded_blocks: List<Block>,
+  // This is none unless a block gave more than twice as many leaves as another.
+  imbalance: Extremes?,
   // Whether more than half of the leaves came from plants beside the fence.
   hugs_fence: Bool,
 }
 
 pub fn Coverage.is_good(self) -> Bool {
-  @thin_blocks.is_empty() and @crowded_blocks.is_empty() and not @hugs_fence
+  @thin_blocks.is_empty() and @imbalance is none and not @hugs_fence
 }
 
 pub fn measure(leaves: [Leaf]) -> Coverage {
@@ -40,10 +46,8 @@ pub fn measure(leaves: [Leaf]) -> Coverage {
     result.thin_blocks.has(block) == not is_sampled(leaves, block)
   }
 
-  claim every block: Block {
-    result.crowded_blocks.has(block) == is_crowded(leaves, block)
-  }
-
+  claim (result.imbalance is none) == is_even(leaves)
+  claim if result.imbalance is some(named) { named == extremes(leaves) }
   claim result.hugs_fence == is_mostly_by_fence(leaves)
 
   // Nobody who skipped the corner farthest from the gate is told that she covered the yard.
@@ -52,15 +56,14 @@ pub fn measure(leaves: [Leaf]) -> Coverage {
   }
 
   // Nor is anyone who took over two fifths of her leaves from the quarter that's by the gate.
-  claim if result.is_good() {
-    5 * leaves.count(leaf => leaf.plant.place < 12 and leaf.plant.row >= 4) <= 2 * leaves.size
+  claim if result.is_good() { 5 * leaves_near_gate(leaves) <= 2 * leaves.size } by {
+    shares_add_up(leaves)
   }
 
+  shares = extremes(leaves)
   Coverage {
     thin_blocks: Block.all.filter(block => not has_two_plants(leaves, block)),
-    crowded_blocks: Block.all.filter(
-      block => 3 * leaves.count(leaf => block_of(leaf.plant) == block) > leaves.size
-    ),
+    imbalance: if shares.most.leaves > 2 * shares.fewest.leaves { shares } else { none },
     hugs_fence: 2 * leaves.count(leaf => leaf.plant.is_beside_fence()) > leaves.size,
   }
 }
@@ -89,8 +92,21 @@ spec fn leaves_from(leaves: [Leaf], block: Block) -> Int {
   leaves.count(leaf => block_of(leaf.plant) == block)
 }
 
-spec fn is_crowded(leaves: [Leaf], block: Block) -> Bool {
-  leaves.count(leaf => block_of(leaf.plant) == block) > leaves.size / 3
+spec fn leaves_near_gate(leaves: [Leaf]) -> Int {
+  leaves.count(leaf => leaf.plant.place < 12 and leaf.plant.row >= 4)
+}
+
+proof fn shares_add_up(leaves: [Leaf]) {
+  claim leaves_near_gate(leaves) == leaves_from(leaves, :e) + leaves_from(leaves, :f)
+  claim leaves.size - leaves_near_gate(leaves)
+    == leaves_from(leaves, :a)
+      + leaves_from(leaves, :b)
+      + leaves_from(leaves, :c)
+      + leaves_from(leaves, :d)
+      + leaves_from(leaves, :g)
+      + leaves_from(leaves, :h)
+
+  if leaves.size > 0 { shares_add_up(leaves[..leaves.size - 1]) }
 }
 
 spec fn is_mostly_by_fence(leaves: [Leaf]) -> Bool {
@@ -98,6 +114,35 @@ spec fn is_mostly_by_fence(leaves: [Leaf]) -> Bool {
 }
 
 fn has_two_plants(leaves: [Leaf], block: Block) -> Bool {
+  claim result == is_sampled(leaves, block)
+
   first = leaves.first_where(leaf => block_of(leaf.plant) == block) else return false
   leaves.any(leaf => block_of(leaf.plant) == block and leaf.plant != first.plant)
+}
+
+fn extremes(leaves: [Leaf]) -> Extremes {
+  claim result.most.leaves == leaves_from(leaves, result.most.block)
+  claim result.fewest.leaves == leaves_from(leaves, result.fewest.block)
+  claim every block: Block {
+    result.fewest.leaves <= leaves_from(leaves, block) <= result.most.leaves
+  }
+
+  // Ties go to the earlier letter.
+  claim every block: Block {
+    if Int(block) < Int(result.most.block) { leaves_from(leaves, block) < result.most.leaves }
+  }
+
+  claim every block: Block {
+    if Int(block) < Int(result.fewest.block) { leaves_from(leaves, block) > result.fewest.leaves }
+  }
+
+  shares = Block.all.map(block => Share {
+    block,
+    leaves: leaves.count(leaf => block_of(leaf.plant) == block),
+  })
+
+  Extremes {
+    most: shares.max_by(share => share.leaves) else panic("a yard has blocks"),
+    fewest: shares.min_by(share => share.leaves) else panic("a yard has blocks"),
+  }
 }

@@ -30,20 +30,38 @@ test "many leaves of one plant don't cover its block" {
   expect measure(leaves[2..] + leaves[0].plant.leaves()).thin_blocks == [:a]
 }
 
-test "a block may give a third of the leaves, and no more" {
-  extra = first_leaves(all_plants().filter(plant => plant.row == 6 and plant.place < 6))
-  expect measure(smallest_good_sample() + extra[..5]).is_good()
-  expect measure(smallest_good_sample() + extra).crowded_blocks == [:e]
+// Turns this many more leaves of the smallest good sample's first plant in the block.
+fn more_leaves(block: Block, count: Size) -> List<Leaf> {
+  first = smallest_good_sample().filter(leaf => block_of(leaf.plant) == block)[0]
+  copy first.plant.leaves()[1..1 + count]
+}
+
+test "a block may give twice as many leaves as another, and no more" {
+  block = each(Block.all)
+  expect measure(smallest_good_sample() + more_leaves(block, 2)).is_good()
+  expect measure(smallest_good_sample() + more_leaves(block, 3)).imbalance == Extremes {
+    most: Share { block, leaves: 5 },
+    fewest: Share { block: if block == :a { :b } else { :a }, leaves: 2 },
+  }
+}
+
+test "a tie goes to the earlier letter, whichever block she sampled first" {
+  leaves = smallest_good_sample() + more_leaves(:g, 3) + more_leaves(:c, 3) + more_leaves(:a, 1)
+  expect measure(each(leaves, leaves.reversed())).imbalance
+    == Extremes { most: Share { block: :c, leaves: 5 }, fewest: Share { block: :b, leaves: 2 } }
 }
 
 test "half of the leaves may be beside the fence, and no more" {
   fence = first_leaves(all_plants().filter(plant => plant.is_beside_fence()))
   expect fence.size == 60
-  expect measure(smallest_good_sample() + fence[..16]).is_good()
-  expect measure(smallest_good_sample() + fence[..17]).hugs_fence
+  leaves = smallest_good_sample() + fence.filter(leaf => leaf.plant.place % 3 == 1)
+  expect leaves.size == 32 and measure(leaves).is_good()
+  expect measure(leaves + fence[..1]).hugs_fence
 }
 
-test "no leaves cover nothing" { expect measure([]).thin_blocks.size == 8 }
+test "no leaves cover nothing, but aren't uneven" {
+  expect measure([]).thin_blocks.size == 8 and measure([]).imbalance is none
+}
 
 // Generated lists of leaves seldom reach every block, so a seed draws samples near the limit.
 test "however the leaves are shared among the blocks, coverage is as the plain rules say" (

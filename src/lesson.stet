@@ -6,8 +6,8 @@ pub table Lesson | message: Str {
   well_done      | "That's good scouting: you covered the yard, and followed your sample."
   right_anyway   | "You were right, though your sample pointed the other way."
   misled         | "Your sample misled you. That's bad luck, unless you favored some plants."
-  lucky          | "You were right this time, but that sample couldn't show it."
-  poor_sample    | "Your sample didn't stand for the yard. Spread it through every block."
+  lucky          | "You were right, but don't count on it. Spread your sample evenly next time."
+  poor_sample    | "Your sample didn't stand for the yard. Spread it evenly through every block."
   misread        | "Your own sample pointed to the right answer. Check it against the threshold."
   both_wrong     | "Your sample pointed the wrong way, and your answer didn't follow it either."
 }

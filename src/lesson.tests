@@ -1,17 +1,17 @@
-// Scouts who choose their leaves by what they see. Coverage can't tell that they did.
+// Scouts who choose their leaves by what they see. Coverage can't always tell that they did.
 import ./exercise { Exercise }
-import ./layout { Direction }
+import ./layout { Direction, LeafNumber }
 import ./verdict { judge }
 import ./visit { Visit }
 import ./threshold { Decision }
 
-type Habit = favors_infested_plants | favors_clean_plants
+data Habit { favors_infested_plants: Bool, leaves_if_favored: LeafNumber }
 
-// Turns one leaf, and the other three too if it's the kind that she favors.
+// Turns one leaf, and more if it's the kind that she favors.
 fn sample_plant(edit scout: Visit, chosen: Exercise, habit: Habit) {
   is_infested = scout.turn_leaf(1).aphids >= chosen.aphids_per_leaf
-  if is_infested == (habit == :favors_infested_plants) {
-    for number in 2..=4 { _ = scout.turn_leaf(number) }
+  if is_infested == habit.favors_infested_plants {
+    for number in 2..=habit.leaves_if_favored { _ = scout.turn_leaf(number) }
   }
 }
 
@@ -34,8 +34,10 @@ fn biased_visit(chosen: Exercise, yard_number: u32, habit: Habit) -> Visit {
 test "a biased sample is never called fair, and she's warned of the habit if it misleads her" (
   chosen: Exercise,
   yard_number: u32,
-  habit: Habit,
+  favors_infested_plants: Bool,
 ) {
+  // Two leaves of a favored plant keep her sample even, and four seldom do.
+  habit = Habit { favors_infested_plants, leaves_if_favored: each(2, 4) }
   ended = biased_visit(chosen, yard_number, habit)
   for decision in Decision.all {
     judged = judge(ended, chosen.threshold(), decision)

@@ -11,7 +11,7 @@ const introduction = """
   """
 
 const coverage_standard = """
-  For good coverage, sample two plants or more in each of the blocks A to H. Take at most a third of your leaves from one block, and half from beside the fence.
+  For good coverage, sample two plants or more per block. No block may give more than twice as many leaves as another. Take at most half from beside the fence.
   """
 
 pub fn show(edit state: App) {

@@ -21,13 +21,13 @@ test "each exercise starts with its own allowance" {
 
 test "the menu states the times and the standard for coverage that she'll be held to" {
   var state = App.new(1)
-  lines = plain_lines(press(edit state, ""))
+  lines = plain_lines(press(edit state, down.repeat(each(0..4))))
   for listed in Exercise.all {
     expect lines.has("│ {terms_of(listed).title} {terms_of(listed).minutes}:00 │")
   }
 
   expect lines.has("A step takes 5s along a row or 8s across, and a leaf takes 15s.")
   expect lines.join(" ").contains(
-    "two plants or more in each of the blocks A to H. Take at most a third of your leaves from one block, and half from beside the fence."
+    "For good coverage, sample two plants or more per block. No block may give more than twice as many leaves as another. Take at most half from beside the fence."
   )
 }

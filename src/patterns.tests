@@ -30,6 +30,13 @@ test "in every exercise, only the two rows and the zigzag cover the yard" {
   expect coverage.measure(walked.sampled_leaves()).is_good() == (pattern is :two_rows | :zigzag)
 }
 
+test "with rain coming, the two rows are just on the limit for an even sample" {
+  chosen = Exercise.rain_coming
+  leaves = Pattern.two_rows.walk(chosen.grow(5), chosen.allowance).sampled_leaves()
+  expect leaves.count(leaf => coverage.block_of(leaf.plant) == :e) == 4
+  expect leaves.count(leaf => coverage.block_of(leaf.plant) == :a) == 2
+}
+
 test "a pattern stops where its time runs out" {
   expect Pattern.zigzag.walk(Exercise.first_walk.grow(1), 0s).route == [gate]
 }

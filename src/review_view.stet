@@ -1,7 +1,7 @@
 // The screen that follows her recommendation.
 import extra/term_ui as ui
 import ./comparison_view
-import ./coverage { Block, Coverage }
+import ./coverage { Block, Coverage, Share }
 import ./heat
 import ./lesson
 import ./palette
@@ -80,9 +80,10 @@ fn spread(measured: Coverage) {
     details.push("Fewer than two plants were sampled in {block_names(measured.thin_blocks)}.")
   }
 
-  if not measured.crowded_blocks.is_empty() {
-    crowded = measured.crowded_blocks.map(block => "block {block.letter()}").join(", and from ")
-    details.push("Over a third of your leaves came from {crowded}.")
+  if measured.imbalance is some(named) {
+    details.push(
+      "Your leaves were uneven: {share_text(named.most)}, and {share_text(named.fewest)}."
+    )
   }
 
   if measured.hugs_fence {
@@ -91,6 +92,8 @@ fn spread(measured: Coverage) {
 
   finding("Coverage", if measured.is_good() { "good" } else { "poor" }, measured.is_good(), details)
 }
+
+fn share_text(share: Share) -> Text { "{share.leaves} from block {share.block.letter()}" }
 
 fn block_names(blocks: [Block]) -> Text {
   if blocks.size == Block.all.size { return "every block" }

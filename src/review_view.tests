@@ -62,9 +62,9 @@ test "a scout who stays by the gate is told all that's wrong with that" {
   var state = app_with(9, 0)
   screen = press(edit state, "1l1{enter}t")
   expect screen.contains("Fewer than two plants were sampled in A, B, C, D, F, G, H.")
-  expect screen.contains("Over a third of your leaves came from block E.")
+  expect screen.contains("Your leaves were uneven: 2 from block E, and 0 from block A.")
   expect screen.contains("Over half of your leaves came from beside the fence.")
-  expect screen.contains("You were right this time")
+  expect screen.contains("You were right, but don't count on it.")
 }
 
 test "a fair sample that misleads her is called unlucky, but her answer is still wrong" {
@@ -112,16 +112,26 @@ test "coverage names just the faults that it has, whatever the yard and her answ
       copy good_walk().trim_suffix("1"),
       ["Coverage: poor Fewer than two plants were sampled in A."],
     ),
-    (good_walk() + "234l1234", ["Coverage: poor Over a third of your leaves came from block A."]),
+    (
+      good_walk() + "234l1234",
+      ["Coverage: poor Your leaves were uneven: 9 from block A, and 2 from block B."],
+    ),
     (
       good_walk() + "kk" + "1234llllll".repeat(4) + "1",
+      [
+        "Coverage: poor Your leaves were uneven: 7 from block D, and 2 from block E.",
+        "Over half of your leaves came from beside the fence.",
+      ],
+    ),
+    (
+      "l1" + "lll1".repeat(7) + "kkkkkkk1" + "hhh1".repeat(7),
       ["Coverage: poor Over half of your leaves came from beside the fence."],
     ),
     (
       "kl1l1llll1l1",
       [
         "Coverage: poor Fewer than two plants were sampled in A, B, C, D, G, H.",
-        "Over a third of your leaves came from block E, and from block F.",
+        "Your leaves were uneven: 2 from block E, and 0 from block A.",
       ],
     ),
   )
@@ -134,8 +144,8 @@ test "the lesson tells a poor sample from bad luck and from a misreading" {
     (true, true, false, "You were right, though your sample pointed the other way"),
     (true, false, true, "Your own sample pointed to the right answer"),
     (true, false, false, "Your sample misled you. That's bad luck"),
-    (false, true, true, "You were right this time"),
-    (false, true, false, "You were right this time"),
+    (false, true, true, "You were right, but don't count on it"),
+    (false, true, false, "You were right, but don't count on it"),
     (false, false, true, "Your own sample pointed to the right answer"),
     (false, false, false, "Your sample didn't stand for the yard"),
   )
@@ -169,6 +179,18 @@ test "a scout who lingers at the worst plants isn't told that her sample was fai
   }))
 
   walk = "kkl1234lll1234" + "lll1".repeat(6) + "kkk1" + "hhh1".repeat(5) + "hhh1234hhh1234"
+  lines = plain_lines(press(edit state, "{walk}{enter}t"))
+  expect lines[1].starts_with("Answer: wrong") and lines[6].starts_with("Coverage: poor")
+  expect lines[8] == "Your sample didn't stand for the yard. Spread it evenly through every block."
+}
+
+test "a mild bias passes as good coverage, but she's warned of it if it misleads her" {
+  var state = app_in(Yard.filled_by(leaf => Insects {
+    aphids: if leaf.plant.place < 6 { 20 } else { 0 },
+    ladybugs: 0,
+  }))
+
+  walk = "kkl12lll12" + "lll1".repeat(6) + "kkk1" + "hhh1".repeat(5) + "hhh12hhh12"
   lines = plain_lines(press(edit state, "{walk}{enter}t"))
   expect lines[1].starts_with("Answer: wrong") and lines[6].starts_with("Coverage: good")
   expect lines[8] == "Your sample misled you. That's bad luck, unless you favored some plants."
@@ -204,4 +226,27 @@ test "turning every leaf wherever the first is bad makes a poor sample" {
     "Your sample didn't stand for the yard. Spread it evenly through every block.",
   ]
   expect lines[11].starts_with("The truth 768 5.1 ") and lines[12].starts_with("Your walk 34 8.5 ")
+}
+
+test "four leaves from one block and two from the others is good coverage, and five is poor" {
+  (more, report) = each(
+    ("2323", "Coverage: good You sampled every block, and leaned on none."),
+    ("234", "Coverage: poor Your leaves were uneven: 5 from block A, and 2 from block B."),
+  )
+  lines = findings_in(5, good_walk() + more, "t")
+  expect lines[1].starts_with("Answer: right") and lines[6] == report and lines[7] == ""
+}
+
+test "one plant's leaves have all three faults, which fit on the screen, and no leaves have one" {
+  too_few = "Coverage: poor Fewer than two plants were sampled in every block."
+  lines = findings_in(5, "1234", "w")
+  expect lines[6..10] == [
+    too_few,
+    "Your leaves were uneven: 4 from block E, and 0 from block A.",
+    "Over half of your leaves came from beside the fence.",
+    "",
+  ]
+  expect lines[20].starts_with("Reliability is how often") and lines[23].ends_with("q quit")
+  expect not lines.any(line => line.contains("…"))
+  expect findings_in(5, "", "w")[6..8] == [too_few, ""]
 }
