@@ -1,19 +1,7 @@
 # Notes
 
 ## Open questions about the spec
-- **When is "return" the right answer?** SPEC.md names three recommendations and one threshold. Here
-  the stated threshold has two parts, so each yard has one right answer. Wait if the yard averages
-  fewer aphids a leaf than the threshold. At or above it, return if the ladybugs are numerous enough
-  to catch up, and otherwise treat. "Return" is not accepted as a way to say "I'm not sure".
-- **What is her estimate?** It's the average of the leaves that she turned. She doesn't type one.
-- **Is the allowance real time?** No. Only walking and turning leaves spend it, so thinking is free.
-- **How often should the gate mislead?** Outside "First walk" it's made to in 40% of yards, but with
-  those that differ by chance it does in about 70%. The other 60% could be grown with a typical gate.
-- **Should the true map show the blocks' borders?** Its shading covers them, and only their letters
-  are left. Dots would help her find a block that she missed, but look like the mark for few aphids.
-- **Should q ask first during a visit?** It quits at once, and it's next to w, for Wait.
-- **Are the numbers right for a real yard?** The thresholds, the times and the standard for coverage
-  were chosen for teaching. No agronomist has checked them.
+There are none.
 
 ## Rules that must always hold
 1. A leaf has the same insects on it every time I look, for the whole visit.
@@ -25,12 +13,18 @@
 7. The standard patterns walk the same yard as I did, with the same allowance and the same costs.
 8. My coverage is good just when my leaves meet the standard on the menu, whatever insects they had
    and whatever I answered.
+9. If I press q and then keep scouting, my visit is exactly as I left it.
 
 ## Other rules
 - A yard has 8 rows of 24 plants, with 4 leaves in reach on each. The gate is at the southwest corner.
 - A step takes 5 seconds along a row or 8 across, and a leaf takes 15. A second look takes 15 again.
+- Only her actions spend the clock, so thinking is free.
 - "Time's up" is shown once there's no time for another leaf. Nothing is recommended for her.
+- Wait is right under the threshold. At or over it, Return is right with enough ladybugs, and Treat
+  without. Return never means "I'm not sure".
 - A count that's exactly on the threshold has reached it. One ladybug per 20 aphids is enough.
+- The thresholds, the times and the standard for coverage are for teaching, and not for a real yard.
+- Her estimate is the average of her leaves. She doesn't type one.
 - Averages are rounded down to a tenth, and aphids per ladybug are rounded up.
 - Coverage is good if each of the 8 blocks has two sampled plants or more, no block gave more than
   twice as many leaves as another, and at most half of the leaves came from beside the fence. The
@@ -42,12 +36,19 @@
 - If she covers the yard and follows a sample that misleads her, the answer is still wrong. The review
   says that it's bad luck unless she favored some plants, and never calls a sample fair.
 - In "First walk", the plants by the gate are always made unlike the rest of the yard. In the other
-  exercises they are in 40% of yards.
+  exercises they are in 40% of yards, and with those that differ by chance, the gate may mislead in
+  about 70%.
 - "By the gate" turns every leaf of the nearest plants until its time is up. The other patterns
   space evenly along their routes as many leaves as they have time for.
 - Reliability turns the same leaves in 100 fixed yards of the same exercise. It doesn't replay how she
   would have reacted to what she found.
 - Each new yard has the next number, and 0 follows 4294967295, the last that `--yard` accepts.
 - Yards with one number differ from exercise to exercise.
+- The true map shows the blocks' borders, for both insects and under every route. Their marks differ
+  from the legend's and the route's without color. They hide no plant, and a route shows over them.
+- Once she has spent any time, q in the yard or in the recommendation box asks before it quits. y quits,
+  and n or Esc puts her back where she was. While it asks, other keys do nothing, and nor does q.
+- q quits at once on the menu, in the review, before she has spent any time, and in a terminal that's
+  too small, even one that shrank while it was asking. Ctrl-C always does.
 - Keys do the same however quickly they're typed, so Alt with a key counts as Esc and then that key.
 - In a terminal that's smaller than 80 by 24, the visit is kept, and the keys for playing do nothing.

@@ -9,6 +9,9 @@ your route and estimate beside the truth and five standard walking patterns, and
 route would work in a hundred other yards.
 
 ## Its limits
+The thresholds, the times and the standard for coverage are for teaching. They aren't advice for a
+real yard.
+
 Coverage is judged by where your leaves were: two plants or more in each of the eight blocks, no block
 with more than twice as many leaves as another, and at most half from beside the fence. That can't
 tell why you chose them. So a mild bias still passes, such as turning one more leaf wherever the first
