@@ -84,6 +84,7 @@ your visit early.
 - Each exercise's threshold and allowance.
 - Growing yards: they're patchy, repeat by number, keep away from the threshold, need each answer
   about equally often, and have a misleading gate as often as they should.
+- That the true map shows the blocks' borders, as double lines that hide no plant and no route.
 - The patterns' routes, and that you can copy each by hand and get its row of the table.
 - That keys do the same however quickly you type them.
 - Taking over the terminal, and putting it back.

@@ -1,5 +1,5 @@
 import ./app { App }
-import ./screens { app_in, enter, escape, plain_lines, press }
+import ./screens { app_in, enter, escape, lopsided_walk, plain_lines, press }
 import ./tally { Insects }
 import ./yard { Yard }
 
@@ -201,9 +201,6 @@ fn findings_in(yard_number: u32, walk: Str, key: Str) -> List<Text> {
   var state = App.new(yard_number)
   plain_lines(press(edit state, "{enter}{walk}{enter}{key}"))
 }
-
-// Takes 24 of its 36 leaves from the gate's block and the next.
-const lopsided_walk = "k1234l1234l1234llll1234l1234l1234kkllll1l1lllll1l1k1h1hhhhh1h1hhhhh1h1h1h1"
 
 test "a sample that's mostly from near the gate is poor, even if her answer is right" {
   lines = findings_in(5, lopsided_walk, "t")

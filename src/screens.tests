@@ -14,6 +14,10 @@ pub const down = "\x1b[B"
 pub const right = "\x1b[C"
 pub const left = "\x1b[D"
 
+// Takes 24 of its 36 leaves from the gate's block and the next.
+pub const lopsided_walk =
+  "k1234l1234l1234llll1234l1234l1234kkllll1l1lllll1l1k1h1hhhhh1h1hhhhh1h1h1h1"
+
 // Starts an exercise in this yard, in place of the one that its number would grow.
 pub fn app_in(hidden: Yard, exercise: Exercise = :first_walk, yard_number: YardNumber = 1) -> App {
   App {

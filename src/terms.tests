@@ -82,7 +82,8 @@ test "the maps and the bars mark that threshold" {
 
   // The truth and each of the six walks has a bar.
   expect press(edit state, "{enter}w").count("■│") == if count == aphids { 7 } else { 0 }
-  expect press(edit state, "\t").contains("│ {"{mark} ".repeat(24)}│")
+  block = "{mark} ".repeat(5) + mark
+  expect press(edit state, "\t").contains("│ {block}║{block}║{block}║{block} │")
 }
 
 test "the next yard is of the same exercise, with all of its time" {

@@ -2,7 +2,7 @@ import ./app { App }
 import ./exercise { Exercise }
 import ./layout { Plant, all_plants }
 import ./plain
-import ./screens { app_in, down, draw, enter, plain_lines, press }
+import ./screens { app_in, down, draw, enter, lopsided_walk, plain_lines, press }
 import ./tally { Insects }
 import ./terms { terms_of }
 import ./yard { Yard }
@@ -19,9 +19,9 @@ fn divided_yard() -> Yard {
 test "the map shows the whole yard's aphids, and b its ladybugs" {
   var state = app_in(divided_yard())
   expect press(edit state, "{enter}w\t")
-    .contains("│ . . . . . . . . . . . . # # # # # # # # # # # # │")
+    .contains("│ . . . . . .║. . . . . .║# # # # # #║# # # # # # │")
   screen = press(edit state, "b")
-  expect screen.contains("│ # # # # # # # # # # # # . . . . . . . . . . . . │")
+  expect screen.contains("│ # # # # # #║# # # # # #║. . . . . .║. . . . . . │")
   expect screen.contains("Ladybugs a leaf: . 0+  o 0.2+  O 0.4+  # 0.8+")
 }
 
@@ -90,5 +90,66 @@ test "each route highlights just the plants that it sampled, and has its own cou
     }
 
     _ = press(edit state, down)
+  }
+}
+
+test "her route is unbroken where it crosses the border between rows 4 and 5" {
+  var state = App.new(5)
+  expect press(edit state, "{enter}{lopsided_walk}{enter}t\t")
+    .lines()[9]
+    .starts_with("│════════════╬═══════════╬═══════════╬══│═════════│")
+}
+
+// What belongs in a cell between plants. Plants are at even columns and lines of the screen.
+fn gap_mark(route: [Plant], column: Int, line: Int) -> Char {
+  for step in 1..route.size {
+    (from, to) = (route[step - 1], route[step])
+    if column == from.place + to.place + 2 and line == from.row + to.row + 2 {
+      return if from.row == to.row { '─' } else { '│' }
+    }
+  }
+
+  match (column is 13 | 25 | 37, line == 9) {
+    (true, true) => '╬'
+    (true, false) => '║'
+    (false, true) => '═'
+    (false, false) => ' '
+  }
+}
+
+test "the borders show for both insects, under every route, and hide no plant" {
+  var state = App.new(5)
+  shows_ladybugs = each(false, true)
+  _ = press(edit state, "{enter}{lopsided_walk}{enter}t\t{if shows_ladybugs { "b" } else { "" }}")
+  :reviewing(shown) = copy state.screen else panic("she has recommended")
+  yard = Exercise.first_walk.grow(5)
+
+  for walk in shown.walks {
+    screen = press(edit state, "")
+    for plant in all_plants() {
+      found = plain.count(yard, plant.leaves())
+      count = if shows_ladybugs { 20 * found.ladybugs } else { found.aphids }
+      expect mark_at(screen, plant) == plain.mark(count, 4, 8)
+    }
+
+    for line in 2..=16 {
+      cells = screen.lines()[line].char_list()
+      for column in 1..=49 {
+        if line % 2 == 1 or column % 2 == 1 {
+          expect cells[column] == gap_mark(walk.survey.route, column, line)
+        }
+      }
+    }
+
+    _ = press(edit state, down)
+  }
+}
+
+test "a patch's color runs on behind the borders" {
+  var state = app_in(divided_yard())
+  for line in draw(edit state, "{enter}w\t").runs()[2..17] {
+    shades = line.flat_map(run => List.filled(run.text.char_count(), run.style.background))
+    expect shades[1..26].all(shade => shade == :numbered(22))
+    expect shades[26..50].all(shade => shade == :numbered(124))
   }
 }

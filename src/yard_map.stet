@@ -20,10 +20,18 @@ const plant_style = Style { color: :numbered(28) }
 const route_style = Style { color: :cyan }
 const scout_style = Style { bold: true, reverse: true }
 
+data BorderMarks { between_rows: Char, between_places: Char, crossing: Char }
+
+const dotted_borders = BorderMarks { between_rows: '·', between_places: '·', crossing: '·' }
+
+// On the true map, dots would look like the mark for few insects, and single lines like a route.
+const ruled_borders = BorderMarks { between_rows: '═', between_places: '║', crossing: '╬' }
+
 // Shows what the scout knows while she walks.
 pub fn draw_visit(edit frame: Frame, visit: Visit, threshold: Threshold) {
   draw_fence(edit frame)
-  draw_blocks(edit frame)
+  letter_blocks(edit frame)
+  draw_borders(edit frame, dotted_borders, _ => block_style)
   for plant in all_plants() { put_at(edit frame, plant, "♣", plant_style) }
   draw_route(edit frame, visit.route, _ => route_style)
   for plant in all_plants() {
@@ -36,7 +44,7 @@ pub fn draw_visit(edit frame: Frame, visit: Visit, threshold: Threshold) {
   put_at(edit frame, visit.position, "@", scout_style)
 }
 
-// Shows every plant's true count, with a walk's route and samples on top.
+// Shows every plant's true count, with the blocks' borders and a walk's route and samples on top.
 pub fn draw_truth(
   edit frame: Frame,
   truth: Yard,
@@ -45,7 +53,7 @@ pub fn draw_truth(
   threshold: Threshold,
 ) {
   draw_fence(edit frame)
-  draw_blocks(edit frame)
+  letter_blocks(edit frame)
   for plant in all_plants() {
     level = true_heat(truth, plant, layer, threshold)
     style = level.style(layer)
@@ -53,6 +61,11 @@ pub fn draw_truth(
     is_sampled = found.leaves.any(leaf => leaf.plant == plant)
     put_at(edit frame, plant, level.mark, Style { ..style, bold: is_sampled, reverse: is_sampled })
   }
+
+  draw_borders(edit frame, ruled_borders, plant => Style {
+    ..true_heat(truth, plant, layer, threshold).style(layer),
+    dim: true,
+  })
 
   draw_route(
     edit frame,
@@ -75,6 +88,11 @@ fn shade_around(edit frame: Frame, plant: Plant, style: Style) {
   }
 }
 
+// The plant whose color fills this cell, which is inside the fence.
+fn plant_shading(column: Int, line: Int) -> Plant {
+  Plant { row: (line - 1) / 2, place: if column == 1 { 0 } else { column / 2 - 1 } }
+}
+
 fn cell_of(plant: Plant) -> (Int, Int) { (2 * plant.place + 2, 2 * plant.row + 1) }
 
 fn put_at(edit frame: Frame, plant: Plant, mark: Str, style: Style) {
@@ -94,17 +112,29 @@ fn draw_fence(edit frame: Frame) {
   frame.put(cell_of(gate).0 - 1, height - 1, " gate ", palette.strong)
 }
 
-// Dots the lines between the blocks, and letters each block on the fence.
-fn draw_blocks(edit frame: Frame) {
-  frame.put(1, 2 * rows_per_block, "·".repeat(width - 2), block_style)
+// Letters each block on the fence.
+fn letter_blocks(edit frame: Frame) {
   for place in 0..plants_per_row by places_per_block {
     north = Plant { row: 0, place }
     south = Plant { row: row_count - 1, place }
     west_side = cell_of(north).0 - 1
     frame.put(west_side + places_per_block + 1, 0, block_of(north).letter(), palette.plain)
     frame.put(west_side + places_per_block + 1, height - 1, block_of(south).letter(), palette.plain)
-    if place > 0 {
-      for line in 1..height - 1 { frame.put(west_side, line, "·", block_style) }
+  }
+}
+
+// Marks the lines between the blocks. Each cell has the style of the plant that would shade it.
+fn draw_borders(edit frame: Frame, marks: BorderMarks, style_at: fn(Plant) -> Style) {
+  middle = 2 * rows_per_block
+  for column in 1..width - 1 {
+    frame.put(column, middle, "{marks.between_rows}", style_at(plant_shading(column, middle)))
+  }
+
+  for place in places_per_block..plants_per_row by places_per_block {
+    column = cell_of(Plant { row: 0, place }).0 - 1
+    for line in 1..height - 1 {
+      mark = if line == middle { marks.crossing } else { marks.between_places }
+      frame.put(column, line, "{mark}", style_at(plant_shading(column, line)))
     }
   }
 }
