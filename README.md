@@ -32,7 +32,8 @@ It needs a terminal of at least 80 by 24.
 | Recommendation | t treats, w waits, r returns, and Esc goes back to the yard. |
 | Review | Tab switches between the findings and the true map. On the map, Up and Down choose a route, and b switches between aphids and ladybugs. n starts a new yard, and m opens the menu. |
 
-q quits from anywhere. Nothing is saved.
+q quits from anywhere, but once you've spent time on a visit it asks first: y quits, and n or Esc keeps
+scouting. Ctrl-C never asks. Nothing is saved.
 
 ## What's proved
 These hold for every exercise, yard and walk:
@@ -45,6 +46,10 @@ These hold for every exercise, yard and walk:
   turned on this plant, or costs nothing if there's none.
 - Until the review, no key changes your yard or exercise, takes a sample away or gives time back.
   Which key does what is only tested.
+- Being asked whether to quit leaves your visit exactly as it was, with the recommendation box open if
+  it was open, whatever you type meanwhile.
+- Once you've spent time, the yard's screen and its boxes only quit if they have asked and you press
+  y. That q brings up the question, and doesn't reach the outer view's own q, is only tested.
 - A recommendation is reviewed however little time is left. It's right just when it's what the
   exercise's threshold calls for, given the totals of the whole yard. Your sample has no say in that.
 - That same threshold is the one given to the code that states it under the map, in the box that asks
@@ -70,7 +75,7 @@ The proofs are about calls that return, and don't rule out a panic. Indexes and 
 compiler couldn't prove safe are checked at run time, and so is that a pattern stays inside the fence.
 
 ## What the compiler enforces
-The yard's screen, with its box and all that they call, never fetches the whole yard, totals it or
+The yard's screen, with its boxes and all that they call, never fetches the whole yard, totals it or
 grows it again. Only its handler for keys looks at a leaf, and that can't draw. package.stet also
 lists the modules that may grow, fetch or judge a yard, and no screen is among them. This isn't a
 proof that nothing leaks. For example, only tests would stop the outer view from reviewing a copy of

@@ -35,9 +35,9 @@ fn expect_no_leak(chosen: Exercise, yard_number: u32, keys: [Text], filling: Ins
   expect seen_after(edit other, keys, yard_number + 1) == seen
 }
 
-test "no notice gives a leaf away, and nor does the box" {
+test "no notice gives a leaf away, and nor does either box" {
   walk = each("", "l", "h", "1", "11", "     ", "1l2k3", "1".repeat(73), "lh".repeat(109))
-  ending: List<Text> = each([], [enter], [enter, escape])
+  ending: List<Text> = each([], [enter], [enter, escape], ["q"])
   chosen = each(Exercise.all)
   for filling in fillings { expect_no_leak(chosen, 11, [walk] + ending, filling) }
 }

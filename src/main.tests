@@ -20,10 +20,18 @@ test "q quits, and the terminal is put back" {
   expect Stdout.out.contains("gate")
 }
 
-test "Ctrl-C isn't a success" {
+test "q and y end a visit, and the terminal is put back" {
   run_as_written()
-  Stdin.after(1s, "\x03")
-  expect main() == 130
+  Stdin.after(1s, "\rl1q")
+  Stdin.after(2s, "y")
+  expect main() == 0 and Terminal.mode is :normal
+  expect Stdout.out.contains("Quit and lose this visit?")
+}
+
+test "Ctrl-C never asks, and isn't a success" {
+  run_as_written()
+  Stdin.after(1s, each("", "\rl", "\rl\r", "\rlq") + "\x03")
+  expect main() == 130 and Terminal.mode is :normal
 }
 
 test "the terminal is put back after SIGTERM" {
@@ -55,7 +63,7 @@ test "Esc closes the box even if the next key comes right behind it" {
   run_as_written()
   Stdin.after(1s, "\r\r")
   Stdin.after(2s, "\x1bl")
-  Stdin.after(3s, "q")
+  Stdin.after(3s, "qy")
   expect main() == 0 and Stdout.out.contains("Row 8, plant 2")
 }
 
@@ -64,8 +72,8 @@ fn screen_after(keys: [Text], pause: Duration) -> Text {
   var state = App.new(1)
   _ = press(edit state, enter + enter)
   for at, key in keys { Stdin.after(1s + pause * at, key) }
-  Stdin.after(2s + pause * keys.size, "q")
-  _ = run_on_screen(edit state)
+  Stdin.after(2s + pause * keys.size, "\x03")
+  expect run_on_screen(edit state) is :interrupted
   press(edit state, "")
 }
 
@@ -89,6 +97,11 @@ test "keys do the same however quickly they arrive" (choices: List<u8>) {
   run_as_written()  // A key that's lost or late would rightly change the screen.
   keys = choices.first_items(12).map(choice => keyboard[choice % keyboard.size])
   expect screen_after(keys, each(0ms, 10ms)) == screen_after(keys, 1s)
+}
+
+test "the question takes the keys that come right behind q, and no more" {
+  keys: List<Text> = [escape, "l", enter, "q", "w", "q", escape, escape, "q", "q", "l", "n", "1"]
+  expect screen_after(keys, each(0ms, 10ms, 1s)) == screen_after([escape, "l", "1"], 1s)
 }
 
 test "the yard after the last one has a number that --yard accepts" {

@@ -22,6 +22,8 @@ pub type Outing {
   pub readonly visit: Visit,
   pub readonly notice: Notice = :arrived,
   pub is_deciding: Bool = false,
+  // Whether she's being asked if she means to quit. `is_deciding` keeps her place meanwhile.
+  pub is_quitting: Bool = false,
 }
   claim @visit.allowance == @exercise.allowance
   // The leaf in her hand is one that she has turned, with the insects that she wrote down.
@@ -35,6 +37,11 @@ pub spec fn Outing.continues(self, earlier: Outing) -> Bool {
   @exercise == earlier.exercise
     and @yard_number == earlier.yard_number
     and @visit.continues(earlier.visit)
+}
+
+// Whether the two differ only in whether she's being asked about quitting.
+pub spec fn Outing.is_as_left(self, earlier: Outing) -> Bool {
+  identical(self, Outing { ..earlier, is_quitting: @is_quitting })
 }
 
 // Whether she has turned just this leaf, for 15 seconds, or had no time to and lost nothing.

@@ -19,6 +19,15 @@ pub fn show(edit state: App) {
     }
   }
 
+  // Being asked about quitting leaves her visit exactly as it was.
+  claim if (old state).screen is :walking(before) {
+    if state.screen is :walking(after) {
+      if before.is_quitting or after.is_quitting { after.is_as_left(before) }
+    } else {
+      not before.is_quitting
+    }
+  }
+
   claim if (old state).screen is :reviewing(before) and state.screen is :reviewing(after) {
     after.has_findings_of(before)
   }
@@ -34,6 +43,7 @@ pub fn show(edit state: App) {
     }
   })
 
+  // This has to come last, so that the yard's screen can take q and ask her first.
   if ui.is_pressed(:char('q')) { ui.quit() }
 }
 

@@ -1,4 +1,4 @@
-import ./screens { enter, press }
+import ./screens { draw, enter, escape, lopsided_walk, press }
 
 test "a terminal that's too small says so, and keys spend no time there" {
   var state = App.new(1)
@@ -36,9 +36,72 @@ test "whatever she types, all of the screen fits and she's told how to leave it"
   }
 }
 
-test "q quits from every screen" {
-  var state = App.new(1), session = ui.Session.new((80, 24))
-  session.send_keys(each("q", "\rq", "\r\rq", "\r\rwq", "\r\rw\tq"))
+fn quits(edit state: App, typed: Str, size: (Int, Int) = (80, 24)) -> Bool {
+  var session = ui.Session.new(size)
+  session.send_keys(typed, uses_alt: false)
   _ = session.render((edit provider) => with ui.View = edit provider { show(edit state) })
-  expect session.has_quit()
+  session.has_quit()
+}
+
+test "q quits at once from every screen, if she has no time to lose" {
+  var state = App.new(5)
+  _ = press(
+    edit state,
+    each("", "\r", "\rh", "\r\r", "\r\rw", "\r\rw\t", "\r{lopsided_walk}\rt", "\rl\rwn", "\rl\rwm"),
+  )
+  expect quits(edit state, "q")
+}
+
+test "q quits at once in a terminal that's too small, even if it was asking" {
+  var state = App.new(5)
+  before = press(edit state, each("\rl", "\rl\r", "\rlq", "\rl\rq"))
+  size = each((79, 24), (80, 23))
+  expect not quits(edit state, "yn{escape}", size) and press(edit state, "") == before
+  expect quits(edit state, "q", size)
+}
+
+const question = "Quit and lose this visit?"
+
+test "after a step or a leaf q asks, in the yard or the box, and y then quits" {
+  var state = App.new(5)
+  expect not quits(edit state, "{enter}{each("l", "1", "1".repeat(72))}{each("", enter)}yq")
+  screen = press(edit state, "")
+  expect screen.contains(question) and screen.contains("y quit  n keep scouting")
+  expect quits(edit state, "y")
+}
+
+test "Esc goes back from the question to the box, and then to the yard" {
+  var state = App.new(5)
+  yard = press(edit state, "{enter}l1")
+  expect yard.contains("Row 8, plant 2") and yard.contains("1 leaf") and yard.contains("17:40 left")
+  box = press(edit state, enter)
+  asking = press(edit state, "q")
+  expect asking.contains(question) and not asking.contains("What do you recommend?")
+  expect not quits(edit state, "wql2{enter}") and press(edit state, "") == asking
+  expect press(edit state, escape) == box
+  expect press(edit state, escape) == yard
+  expect press(edit state, "qn") == yard
+}
+
+// Joins the chosen keys, and leaves out the unwanted ones.
+fn typing(choices: [u8], unwanted: [Str]) -> Text {
+  choices.first_items(25)
+    .map(choice => keys[choice % keys.size])
+    .filter(key => not unwanted.has(key))
+    .join("")
+}
+
+test "whatever she types while it asks, her visit is as she left it" (
+  yard: u32,
+  walk: List<u8>,
+  strays: List<u8>,
+) {
+  var state = App.new(yard)
+  before = draw(edit state, "{enter}l{typing(walk, ["t", "w", "r"])}")
+  var undisturbed = copy state
+  asking = draw(edit state, "q")
+  expect not quits(edit state, "q{typing(strays, ["n", escape])}q")
+  expect draw(edit state, "").runs() == asking.runs()
+  expect draw(edit state, each("n", escape)).runs() == before.runs()
+  expect press(edit state, "{enter}t\t") == press(edit undisturbed, "{enter}t\t")
 }

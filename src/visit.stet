@@ -152,6 +152,8 @@ pub fn Visit.tally(self) -> Tally {
   Tally.from_counts(@samples.map(sample => sample.insects))
 }
 
+pub fn Visit.has_spent_time(self) -> Bool { @time_left < @allowance }
+
 pub fn Visit.has_time_for_leaf(self) -> Bool {
   claim result == (15s <= @time_left)
 

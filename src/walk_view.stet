@@ -30,6 +30,17 @@ table key_for(decision: Decision) -> Char {
 pub fn show(edit current: Outing) -> Decision? {
   claim current.continues(old current)
 
+  // From her q to her answer, no key changes her visit or recommends anything.
+  claim if (old current).is_quitting or current.is_quitting {
+    current.is_as_left(old current) and result is none
+  }
+
+  // Once she has spent any time, this screen only quits if it has asked her and she presses y.
+  claim before ui.quit() {
+    (old current).visit.time_left == (old current).exercise.allowance
+      or ((old current).is_quitting and ui.is_pressed(key: :char('y')) returned true)
+  }
+
   // The screen and its box state the threshold of her exercise, and the map is marked by it.
   spec hers = (old current).exercise.threshold()
   claim before wording.show_threshold(stated) { stated == hers }
@@ -70,8 +81,18 @@ pub fn show(edit current: Outing) -> Decision? {
     "arrows walk  Space next leaf  1-4 that leaf  Enter recommend  q quit",
     style: palette.faint,
   )
-  handle_keys(edit current)
-  if current.is_deciding { decision_dialog(edit current) } else { none }
+
+  if current.is_quitting {
+    quit_dialog(edit current)
+  } else if current.is_deciding {
+    return decision_dialog(edit current)
+  } else if ui.is_pressed(:char('q')) {
+    quit_or_ask(edit current)
+  } else {
+    handle_keys(edit current)
+  }
+
+  none
 }
 
 fn handle_keys(edit current: Outing) {
@@ -97,15 +118,30 @@ fn decision_dialog(edit current: Outing) -> Decision? {
     ui.label("You found {wording.summary(current.visit.tally())}.")
     wording.show_threshold(current.exercise.threshold())
     ui.label("t treat  w wait  r return  Esc keep scouting", style: palette.faint)
-    for decision in Decision.all {
-      if ui.is_pressed(:char(key_for(decision))) { chosen = decision }
+    if ui.is_pressed(:char('q')) {
+      quit_or_ask(edit current)
+    } else if ui.is_pressed(:escape) {
+      current.is_deciding = false
+    } else {
+      for decision in Decision.all {
+        if ui.is_pressed(:char(key_for(decision))) { chosen = decision }
+      }
     }
-
-    if ui.is_pressed(:escape) { current.is_deciding = false }
-    if ui.is_pressed(:char('q')) { ui.quit() }
   })
 
   chosen
+}
+
+fn quit_or_ask(edit current: Outing) {
+  if current.visit.has_spent_time() { current.is_quitting = true } else { ui.quit() }
+}
+
+fn quit_dialog(edit current: Outing) {
+  ui.dialog("quit", "Quit and lose this visit?", () => {
+    ui.label("y quit  n keep scouting")
+    if ui.is_pressed(:char('y')) { ui.quit() }
+    if ui.is_pressed(:char('n')) or ui.is_pressed(:escape) { current.is_quitting = false }
+  })
 }
 
 fn title_line(current: Outing) {

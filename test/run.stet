@@ -33,6 +33,9 @@ fn main() {
   wait_for(terminal, edit screen, "18:00 left")
   terminal.add("l".bytes)
   wait_for(terminal, edit screen, "17:55 left")
+  terminal.add("q".bytes)
+  wait_for(terminal, edit screen, "Quit and lose this visit?")
+  terminal.add("n".bytes)
 
   // This turns more leaves than the longest allowance has time for.
   terminal.add("    l".repeat(22).bytes)
