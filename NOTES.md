@@ -1,7 +1,9 @@
 # Notes
 
 ## Open questions about the spec
-There are none.
+- Should she be late for going on after a leaf has undone "Enough to decide"? As the ticket has it, the
+  three minutes run from the first time that she had seen enough. So if leaf 17 undoes leaf 16, and she
+  can't settle it again in what's left of them, she's early if she stops and late if she goes on.
 
 ## Rules that must always hold
 1. A leaf has the same insects on it every time I look, for the whole visit.
@@ -14,6 +16,10 @@ There are none.
 8. My coverage is good just when my leaves meet the standard on the menu, whatever insects they had
    and whatever I answered.
 9. If I press q and then keep scouting, my visit is exactly as I left it.
+10. Whether I've seen enough follows from my own leaves and the threshold alone, and the yard, the box
+    and the review never disagree about it.
+11. My timing is the same whatever I answer, and whatever is on the leaves that I didn't turn.
+12. My margin never widens, and only a plant that I haven't sampled can narrow it.
 
 ## Other rules
 - A yard has 8 rows of 24 plants, with 4 leaves in reach on each. The gate is at the southwest corner.
@@ -32,9 +38,26 @@ There are none.
 - The finding on uneven leaves names the block that gave most, and then the one that gave fewest, even
   if that's 0. Ties go to the earlier letter. It isn't shown if she turned no leaf.
 - She may recommend without turning a leaf. Her answer is judged as usual, and her coverage is poor.
-- Yards are grown about a fifth or more away from the threshold, so a fair sample is usually right.
-- If she covers the yard and follows a sample that misleads her, the answer is still wrong. The review
-  says that it's bad luck unless she favored some plants, and never calls a sample fair.
+- Her margin is the aphid threshold over the square root of the number of different plants that she has
+  sampled, rounded up to a tenth. The notebook, the box and the review's findings give it.
+- Her standing is the first that applies, by the rounded numbers that she sees: "Not covered yet" with
+  poor coverage; "Aphids too close to call" if her average plus the margin reaches the threshold, and
+  her average minus the margin doesn't; "Ladybugs too close to call" if her average reaches it, with
+  16 to 25 aphids per ladybug; or else "Enough to decide". A later leaf can undo that.
+- A sample with no ladybugs is never too close to call on ladybugs.
+- Only "First walk" shows her standing in the yard and the box. Every review gives the one that she
+  ended with. She may recommend whatever it is.
+- Her timing is the first that applies: late if she spent over three minutes after the leaf with which
+  she had first seen enough; good if she has seen enough as she recommends; early with three minutes or
+  more left; or else "ran out". Leaves are numbered as the notebook counts them, so a second look
+  spends time, but has no number and doesn't start the three minutes again.
+- If she's early, she's told that her sample was too close to call, in place of "That's good scouting"
+  or "Your sample misled you". Timing changes no other lesson.
+- "Close call" has 25 minutes and a threshold of 8, and its yards are about 5% to 35% under or over
+  that. The others' are about a fifth or more away from theirs, so a fair sample is usually right.
+- If she covers the yard and follows a sample that misleads her, the answer is still wrong. If she
+  wasn't early, the review says that it's bad luck unless she favored some plants. It never calls a
+  sample fair.
 - In "First walk", the plants by the gate are always made unlike the rest of the yard. In the other
   exercises they are in 40% of yards, and with those that differ by chance, the gate may mislead in
   about 70%.
@@ -50,5 +73,8 @@ There are none.
   and n or Esc puts her back where she was. While it asks, other keys do nothing, and nor does q.
 - q quits at once on the menu, in the review, before she has spent any time, and in a terminal that's
   too small, even one that shrank while it was asking. Ctrl-C always does.
+- ? shows the card on the menu and in the yard, and does nothing in either box or in the review. The
+  card costs no time. Any key but Ctrl-C, even q, closes it and does nothing else. Pasted text doesn't.
 - Keys do the same however quickly they're typed, so Alt with a key counts as Esc and then that key.
 - In a terminal that's smaller than 80 by 24, the visit is kept, and the keys for playing do nothing.
+  An open card is kept too, but it's hidden, so q quits.
