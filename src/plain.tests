@@ -1,6 +1,6 @@
 // Slow, obvious versions of the rules, written from NOTES.md, for the tests to compare the screens
 // with. They share no logic with the program, so that one slip can't change both.
-import ./layout { Leaf, Plant }
+import ./layout { Leaf, Plant, all_plants }
 import ./yard { Yard }
 
 pub data Count { leaves: Int = 0, aphids: Int = 0, ladybugs: Int = 0 }
@@ -60,6 +60,22 @@ pub fn Count.ladybug_share(self) -> Text {
 pub fn Count.summary(self) -> Text {
   if @leaves == 0 { return "nothing, since no leaf was turned" }
   "{@average()} aphids a leaf, {@ladybug_share()}"
+}
+
+fn plant_count(leaves: [Leaf]) -> Int {
+  all_plants().count(plant => leaves.any(leaf => leaf.plant == plant))
+}
+
+fn margin_tenths(leaves: [Leaf], aphids_per_leaf: Int) -> Int {
+  var tenths = 0
+  while F64(tenths) * F64(plant_count(leaves)).sqrt() < F64(10 * aphids_per_leaf) { tenths += 1 }
+  tenths
+}
+
+pub fn margin(leaves: [Leaf], aphids_per_leaf: Int) -> Text {
+  if leaves.is_empty() { return "No margin yet" }
+  tenths = margin_tenths(leaves, aphids_per_leaf)
+  "Margin {tenths / 10}.{tenths % 10}, from {plant_count(leaves).with_noun("plant", "plants")}"
 }
 
 // How the map marks a plant, as its legend says.

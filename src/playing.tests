@@ -8,7 +8,7 @@ import ./screens { box_lines, down, enter, escape, plain_lines, press }
 import ./terms { statement, terms_of }
 import ./yard { Yard }
 
-fn expect_panel(screen: Str, scout: Scout, yard: Yard) {
+fn expect_panel(screen: Str, scout: Scout, yard: Yard, limit: Int) {
   lines = plain_lines(screen)
   expect lines[0].contains(" {scout.seconds / 60}:{(scout.seconds % 60).zero_pad(2)} left")
   expect lines[1].ends_with("Row {scout.row + 1}, plant {scout.place + 1}")
@@ -23,9 +23,10 @@ fn expect_panel(screen: Str, scout: Scout, yard: Yard) {
   }
 
   found = plain.count(yard, scout.turned)
-  expect lines[15].ends_with("Notebook: {found.leaves.with_noun("leaf", "leaves")}")
-  expect lines[16].ends_with(" {found.average()} aphids a leaf")
-  expect lines[17].ends_with(" {found.ladybug_share()}")
+  expect lines[14].ends_with("Notebook: {found.leaves.with_noun("leaf", "leaves")}")
+  expect lines[15].ends_with(" {found.average()} aphids a leaf")
+  expect lines[16].ends_with(" {found.ladybug_share()}")
+  expect lines[17].ends_with(plain.margin(scout.turned, limit))
   expect lines[19].starts_with("Time's up") == (scout.seconds < 15)
 }
 
@@ -55,6 +56,7 @@ fn expect_review(screen: Str, scout: Scout, yard: Yard, limit: Int, said: Str) {
   expect lines[6].starts_with(
     if plain.is_covered(scout.turned) { "Coverage: good" } else { "Coverage: poor" }
   )
+  expect lines.has("{plain.margin(scout.turned, limit)}.")
 }
 
 // Types each run of keys, and opens and closes the box between them.
@@ -67,13 +69,15 @@ fn play(chosen: Exercise, yard_number: u32, runs: [Text], key: Str, said: Str) -
   for run in runs {
     for typed in run.chars { scout.press(typed) }
     screen = press(edit state, run)
-    expect_panel(screen, scout, yard)
+    expect_panel(screen, scout, yard, terms.aphids)
     expect_map(screen, scout, yard, terms.aphids)
 
+    found: List<Text> = [
+      "You found {plain.count(yard, scout.turned).summary()}.",
+      plain.margin(scout.turned, terms.aphids),
+    ]
     expect box_lines(press(edit state, enter))
-      == ["You found {plain.count(yard, scout.turned).summary()}."]
-        + statement(terms.aphids)
-        + ["t treat w wait r return Esc keep scouting"]
+      == found + statement(terms.aphids) + ["t treat w wait r return Esc keep scouting"]
     expect press(edit state, escape) == screen
   }
 

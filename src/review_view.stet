@@ -43,7 +43,11 @@ fn findings(shown: Review) {
   judged = shown.verdict
   ui.column(gap: 1, () => {
     answer(judged, shown.exercise.threshold())
-    spread(judged.found.coverage)
+    ui.column(() => {
+      spread(judged.found.coverage)
+      ui.label("{wording.margin_line(judged.margin)}.")
+    })
+
     ui.text(lesson.of(judged).message)
     comparison_view.show(shown)
   })

@@ -1,5 +1,5 @@
 import ./app { App }
-import ./screens { app_in, enter, escape, lopsided_walk, plain_lines, press }
+import ./screens { app_in, enter, escape, lesson_in, lopsided_walk, plain_lines, press }
 import ./tally { Insects }
 import ./yard { Yard }
 
@@ -98,11 +98,19 @@ test "the longest review fits on the screen, and an empty sample is never right"
   expect press(edit state, "n{enter}w").contains("✗ nothing  ✗ poor        0 of 100")
 }
 
-// The lines of the finding on coverage, after this walk.
+// The lines of the finding on coverage.
+fn coverage_in(lines: [Text]) -> List<Text> {
+  end = lines.find_where(line => line.lower_ascii().contains("margin")) else panic("it comes next")
+  copy lines[6..end]
+}
+
+fn row_of(lines: [Text], title: Str) -> Text {
+  lines.last_where(line => line.starts_with(title)) else panic("the table has no such row")
+}
+
 fn coverage_report(walk: Str, aphids: u16, key: Str) -> List<Text> {
   var state = app_with(aphids, 0)
-  lines = plain_lines(press(edit state, walk + enter + key))[6..]
-  copy lines[..lines.find("") else panic("a blank line follows it")]
+  coverage_in(plain_lines(press(edit state, walk + enter + key)))
 }
 
 test "coverage names just the faults that it has, whatever the yard and her answer" {
@@ -167,7 +175,7 @@ test "an answer that her sample didn't point to isn't put down to bad luck" {
     ladybugs: 0,
   }))
 
-  expect plain_lines(press(edit state, "{good_walk()}{enter}r"))[8]
+  expect lesson_in(plain_lines(press(edit state, "{good_walk()}{enter}r")))
     == "Your sample pointed the wrong way, and your answer didn't follow it either."
 }
 
@@ -181,7 +189,8 @@ test "a scout who lingers at the worst plants isn't told that her sample was fai
   walk = "kkl1234lll1234" + "lll1".repeat(6) + "kkk1" + "hhh1".repeat(5) + "hhh1234hhh1234"
   lines = plain_lines(press(edit state, "{walk}{enter}t"))
   expect lines[1].starts_with("Answer: wrong") and lines[6].starts_with("Coverage: poor")
-  expect lines[8] == "Your sample didn't stand for the yard. Spread it evenly through every block."
+  expect lesson_in(lines)
+    == "Your sample didn't stand for the yard. Spread it evenly through every block."
 }
 
 test "a mild bias passes as good coverage, but she's warned of it if it misleads her" {
@@ -193,7 +202,8 @@ test "a mild bias passes as good coverage, but she's warned of it if it misleads
   walk = "kkl12lll12" + "lll1".repeat(6) + "kkk1" + "hhh1".repeat(5) + "hhh12hhh12"
   lines = plain_lines(press(edit state, "{walk}{enter}t"))
   expect lines[1].starts_with("Answer: wrong") and lines[6].starts_with("Coverage: good")
-  expect lines[8] == "Your sample misled you. That's bad luck, unless you favored some plants."
+  expect lesson_in(lines)
+    == "Your sample misled you. That's bad luck, unless you favored some plants."
 }
 
 // The findings on "First walk" in this yard, after she takes this walk and gives this answer.
@@ -205,24 +215,24 @@ fn findings_in(yard_number: u32, walk: Str, key: Str) -> List<Text> {
 test "a sample that's mostly from near the gate is poor, even if her answer is right" {
   lines = findings_in(5, lopsided_walk, "t")
   expect lines[1].starts_with("Answer: right")
-  expect lines[6..9] == [
-    "Coverage: poor Your leaves were uneven: 12 from block E, and 2 from block A.",
-    "",
-    "You were right, but don't count on it. Spread your sample evenly next time.",
-  ]
-  expect lines[12].starts_with("Your walk 36 9.1 ") and lines[12].ends_with("✗ poor 39 of 100")
+  expect coverage_in(lines)
+    == ["Coverage: poor Your leaves were uneven: 12 from block E, and 2 from block A."]
+  expect lesson_in(lines)
+    == "You were right, but don't count on it. Spread your sample evenly next time."
+  hers = row_of(lines, "Your walk")
+  expect hers.starts_with("Your walk 36 9.1 ") and hers.ends_with("✗ poor 39 of 100")
 }
 
 test "turning every leaf wherever the first is bad makes a poor sample" {
   walk = "kkl1234lll1lll1lll1lll1lll1234lll1234lll1kkk1hhh1hhh1234hhh1234hhh1234hhh1hhh1hhh1"
   lines = findings_in(33, walk, "t")
   expect lines[1].starts_with("Answer: wrong")
-  expect lines[6..9] == [
-    "Coverage: poor Your leaves were uneven: 8 from block C, and 2 from block A.",
-    "",
-    "Your sample didn't stand for the yard. Spread it evenly through every block.",
-  ]
-  expect lines[11].starts_with("The truth 768 5.1 ") and lines[12].starts_with("Your walk 34 8.5 ")
+  expect coverage_in(lines)
+    == ["Coverage: poor Your leaves were uneven: 8 from block C, and 2 from block A."]
+  expect lesson_in(lines)
+    == "Your sample didn't stand for the yard. Spread it evenly through every block."
+  expect row_of(lines, "The truth").starts_with("The truth 768 5.1 ")
+  expect row_of(lines, "Your walk").starts_with("Your walk 34 8.5 ")
 }
 
 test "four leaves from one block and two from the others is good coverage, and five is poor" {
@@ -231,19 +241,18 @@ test "four leaves from one block and two from the others is good coverage, and f
     ("234", "Coverage: poor Your leaves were uneven: 5 from block A, and 2 from block B."),
   )
   lines = findings_in(5, good_walk() + more, "t")
-  expect lines[1].starts_with("Answer: right") and lines[6] == report and lines[7] == ""
+  expect lines[1].starts_with("Answer: right") and coverage_in(lines) == [report]
 }
 
 test "one plant's leaves have all three faults, which fit on the screen, and no leaves have one" {
   too_few = "Coverage: poor Fewer than two plants were sampled in every block."
   lines = findings_in(5, "1234", "w")
-  expect lines[6..10] == [
+  expect coverage_in(lines) == [
     too_few,
     "Your leaves were uneven: 4 from block E, and 0 from block A.",
     "Over half of your leaves came from beside the fence.",
-    "",
   ]
-  expect lines[20].starts_with("Reliability is how often") and lines[23].ends_with("q quit")
+  expect lines[21].starts_with("Reliability is how often") and lines[23].ends_with("q quit")
   expect not lines.any(line => line.contains("…"))
-  expect findings_in(5, "", "w")[6..8] == [too_few, ""]
+  expect coverage_in(findings_in(5, "", "w")) == [too_few]
 }

@@ -18,6 +18,16 @@ pub const left = "\x1b[D"
 pub const lopsided_walk =
   "k1234l1234l1234llll1234l1234l1234kkllll1l1lllll1l1k1h1hhhhh1h1hhhhh1h1h1h1"
 
+// Takes 8:15, and one leaf from each of 16 plants, with good coverage.
+pub const lap = "kkl1lll1lll1lll1lll1lll1lll1lll1kkk1hhh1hhh1hhh1hhh1hhh1hhh1hhh1"
+
+// Starts an exercise in the yard that has this number.
+pub fn started(yard_number: YardNumber, exercise: Exercise = :first_walk) -> App {
+  var state = App { exercise, next_yard_number: yard_number }
+  state.start()
+  state
+}
+
 // Starts an exercise in this yard, in place of the one that its number would grow.
 pub fn app_in(hidden: Yard, exercise: Exercise = :first_walk, yard_number: YardNumber = 1) -> App {
   App {
@@ -51,4 +61,11 @@ pub fn box_lines(screen: Str) -> List<Text> {
   bottom = lines.find_where(line => line.contains("╰")) else panic("the box has no bottom")
   inside = lines[top + 1..bottom].join("\n").replace("│", "")
   plain_lines(inside).filter(line => not line.is_empty())
+}
+
+// The lesson, which stands by itself above the table of the review's findings.
+pub fn lesson_in(lines: [Text]) -> Text {
+  header = lines.find_where(line => line.starts_with("Route")) else panic("it has no table")
+  expect lines[header - 3] == "" and lines[header - 1] == ""
+  lines[header - 2]
 }

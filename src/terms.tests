@@ -39,7 +39,7 @@ test "the menu, the yard, the box and the review all state the exercise's own th
   walking = plain_lines(press(edit state, enter))
   expect walking[18] == legend(aphids) and walking[20..23] == statement(aphids)
 
-  expect box_lines(press(edit state, enter))[1..4] == statement(aphids)
+  expect box_lines(press(edit state, enter)).last_items(4)[..3] == statement(aphids)
 
   findings = plain_lines(press(edit state, "w"))
   expect findings.has("Threshold: {aphids} aphids a leaf, 1 ladybug per 20 aphids")

@@ -1,5 +1,6 @@
 // Judges a visit that has ended. Its answer and its coverage are separate findings.
 import ./coverage
+import ./margin { Margin }
 import ./survey { Survey }
 import ./tally { Tally }
 import ./threshold { Decision, Threshold }
@@ -11,6 +12,7 @@ pub data Verdict {
   // What the whole yard called for.
   needed: Decision,
   found: Survey,
+  margin: Margin?,
 }
 
 pub fn judge(ended: Visit, threshold: Threshold, decision: Decision) -> Verdict {
@@ -23,9 +25,18 @@ pub fn judge(ended: Visit, threshold: Threshold, decision: Decision) -> Verdict 
   // Her answer has no say in whether she covered the yard.
   claim result.found.coverage == coverage.measure(ended.sampled_leaves())
 
+  // Neither her answer nor an unturned leaf has a say in how sure she could be.
+  claim result.margin == margin.of(ended.samples, threshold)
+
   truth = ended.true_yard().truth()
   needed = threshold.decide(truth) else panic("a yard has leaves")
-  Verdict { decision, truth, needed, found: Survey.new(ended, threshold) }
+  Verdict {
+    decision,
+    truth,
+    needed,
+    found: Survey.new(ended, threshold),
+    margin: margin.of(ended.samples, threshold),
+  }
 }
 
 pub fn Verdict.is_right(self) -> Bool { @decision == @needed }

@@ -5,6 +5,7 @@ import ./growth
 import ./heat
 import ./layout { Direction, leaves_per_plant }
 import ./leaf_picture
+import ./margin
 import ./outing { Notice, Outing }
 import ./palette
 import ./threshold { Decision }
@@ -47,6 +48,10 @@ pub fn show(edit current: Outing) -> Decision? {
   claim before heat.show_legend(_, stated) { stated == hers }
   claim before heat.of(_, _, used) { used == hers }
 
+  // They give the margin of her own leaves.
+  spec samples = (old current).visit.samples
+  claim before wording.margin_line(stated) { stated == margin.of(samples, hers) }
+
   // It can't fetch the yard, total it or grow it again, and only its keys look at a leaf.
   claim never uses Visit.true_yard
   claim never uses Yard.truth
@@ -66,8 +71,8 @@ pub fn show(edit current: Outing) -> Decision? {
         leaf_picture.draw(edit frame, current.leaf_in_hand())
       })
 
-      ui.spacer()
       wording.show_counts("Notebook", current.visit.tally())
+      certainty(current)
     })
   })
 
@@ -115,7 +120,11 @@ fn handle_keys(edit current: Outing) {
 fn decision_dialog(edit current: Outing) -> Decision? {
   var chosen: Decision? = none
   ui.dialog("decide", "What do you recommend?", width: :fixed(78), gap: 1, () => {
-    ui.label("You found {wording.summary(current.visit.tally())}.")
+    ui.column(() => {
+      ui.label("You found {wording.summary(current.visit.tally())}.")
+      certainty(current)
+    })
+
     wording.show_threshold(current.exercise.threshold())
     ui.label("t treat  w wait  r return  Esc keep scouting", style: palette.faint)
     if ui.is_pressed(:char('q')) {
@@ -164,6 +173,11 @@ fn plant_at_hand(current: Outing) {
       ui.label("[{leaf.number}] not turned", style: palette.faint)
     }
   }
+}
+
+// How sure she can be, for both the notebook and the box.
+fn certainty(current: Outing) {
+  ui.label(wording.margin_line(margin.of(current.visit.samples, current.exercise.threshold())))
 }
 
 fn notice_line(notice: Notice) {

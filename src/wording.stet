@@ -1,6 +1,7 @@
 // Numbers and rules in words, for every screen that shows them.
 import extra/term_ui as ui
 import extra/tui { Run }
+import ./margin { Margin }
 import ./palette
 import ./tally { Insects, Tally }
 import ./threshold { Decision, Threshold }
@@ -12,9 +13,16 @@ pub fn insects(counted: Insects) -> Text {
   "{aphids}, {Int(counted.ladybugs).with_noun("ladybug", "ladybugs")}"
 }
 
+fn decimal(tenths: Int) -> Text { "{tenths / 10}.{tenths % 10}" }
+
 pub fn average(counted: Tally) -> Text {
   tenths = counted.average_tenths() else return "-"
-  "{tenths / 10}.{tenths % 10}"
+  decimal(tenths)
+}
+
+pub fn margin_line(measured: Margin?) -> Text {
+  found = measured else return "No margin yet"
+  "Margin {decimal(found.tenths)}, from {found.plants.with_noun("plant", "plants")}"
 }
 
 pub fn ladybug_share(counted: Tally) -> Text {
