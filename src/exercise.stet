@@ -5,11 +5,12 @@ import ./threshold { Threshold }
 import ./visit { Allowance }
 import ./yard { Yard }
 
-pub table Exercise | title: Str     | allowance: Allowance | aphids_per_leaf: Int {
-  first_walk       | "First walk"   | 18m                  | 8
-  before_bloom     | "Before bloom" | 15m                  | 10
-  hot_spots        | "Hot spots"    | 15m                  | 5
-  rain_coming      | "Rain coming"  | 10m                  | 8
+pub table Exercise | title: Str | allowance: Allowance | aphids_per_leaf: Int
+    | shows_standing: Bool {
+  first_walk   | "First walk"   | 18m | 8  | true
+  before_bloom | "Before bloom" | 15m | 10 | false
+  hot_spots    | "Hot spots"    | 15m | 5  | false
+  rain_coming  | "Rain coming"  | 10m | 8  | false
 }
 
 pub table story(exercise: Exercise) -> Str {

@@ -2,7 +2,7 @@
 import extra/tui { Frame, Run }
 import ./app { App }
 import ./exercise { Exercise }
-import ./screens { app_in, down, draw, enter, escape }
+import ./screens { app_in, down, draw, enter, escape, lap }
 import ./tally { Insects }
 import ./yard { Yard }
 
@@ -40,6 +40,15 @@ test "no notice gives a leaf away, and nor does either box" {
   ending: List<Text> = each([], [enter], [enter, escape], ["q"])
   chosen = each(Exercise.all)
   for filling in fillings { expect_no_leak(chosen, 11, [walk] + ending, filling) }
+}
+
+// After the lap, these yards give each standing that a covered yard can.
+test "her margin and her standing give no leaf away" {
+  ending: List<Text> = each([], [enter])
+  yard_number: u32 = each(0, 5, 56)
+  for filling in fillings {
+    expect_no_leak(:first_walk, yard_number, [lap] + ending, filling)
+  }
 }
 
 // The keys of the yard and of the review, apart from those that would end the visit.

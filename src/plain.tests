@@ -78,6 +78,21 @@ pub fn margin(leaves: [Leaf], aphids_per_leaf: Int) -> Text {
   "Margin {tenths / 10}.{tenths % 10}, from {plant_count(leaves).with_noun("plant", "plants")}"
 }
 
+pub fn standing(yard: Yard, leaves: [Leaf], aphids_per_leaf: Int) -> Text {
+  if not is_covered(leaves) { return "Not covered yet" }
+  found = count(yard, leaves)
+  over = 10 * found.aphids / found.leaves - 10 * aphids_per_leaf
+  tenths = margin_tenths(leaves, aphids_per_leaf)
+  if over + tenths >= 0 and not (over - tenths >= 0) { return "Aphids too close to call" }
+  for share in 16..=25 {
+    if over >= 0 and found.ladybug_share() == "1 ladybug per {share} aphids" {
+      return "Ladybugs too close to call"
+    }
+  }
+
+  "Enough to decide"
+}
+
 // How the map marks a plant, as its legend says.
 pub fn mark(aphids: Int, leaves: Int, aphids_per_leaf: Int) -> Text {
   match 2 * aphids / (leaves * aphids_per_leaf) {

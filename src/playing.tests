@@ -56,7 +56,9 @@ fn expect_review(screen: Str, scout: Scout, yard: Yard, limit: Int, said: Str) {
   expect lines[6].starts_with(
     if plain.is_covered(scout.turned) { "Coverage: good" } else { "Coverage: poor" }
   )
-  expect lines.has("{plain.margin(scout.turned, limit)}.")
+  expect lines.has(
+    "{plain.margin(scout.turned, limit)}. {plain.standing(yard, scout.turned, limit)}."
+  )
 }
 
 // Types each run of keys, and opens and closes the box between them.
@@ -72,10 +74,16 @@ fn play(chosen: Exercise, yard_number: u32, runs: [Text], key: Str, said: Str) -
     expect_panel(screen, scout, yard, terms.aphids)
     expect_map(screen, scout, yard, terms.aphids)
 
-    found: List<Text> = [
+    var found: List<Text> = [
       "You found {plain.count(yard, scout.turned).summary()}.",
       plain.margin(scout.turned, terms.aphids),
     ]
+    if chosen == :first_walk {
+      standing = plain.standing(yard, scout.turned, terms.aphids)
+      expect screen.lines()[18].ends_with(standing)
+      found.push(standing)
+    }
+
     expect box_lines(press(edit state, enter))
       == found + statement(terms.aphids) + ["t treat w wait r return Esc keep scouting"]
     expect press(edit state, escape) == screen

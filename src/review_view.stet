@@ -45,7 +45,7 @@ fn findings(shown: Review) {
     answer(judged, shown.exercise.threshold())
     ui.column(() => {
       spread(judged.found.coverage)
-      ui.label("{wording.margin_line(judged.margin)}.")
+      ui.label("{wording.margin_line(judged.margin)}. {judged.standing.title}.")
     })
 
     ui.text(lesson.of(judged).message)

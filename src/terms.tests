@@ -37,7 +37,8 @@ test "the menu, the yard, the box and the review all state the exercise's own th
   expect menu.filter(line => line.contains("aphids a leaf")) == statement(aphids)
 
   walking = plain_lines(press(edit state, enter))
-  expect walking[18] == legend(aphids) and walking[20..23] == statement(aphids)
+  standing = if chosen == :first_walk { " Not covered yet" } else { "" }
+  expect walking[18] == legend(aphids) + standing and walking[20..23] == statement(aphids)
 
   expect box_lines(press(edit state, enter)).last_items(4)[..3] == statement(aphids)
 

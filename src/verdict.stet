@@ -1,6 +1,7 @@
 // Judges a visit that has ended. Its answer and its coverage are separate findings.
 import ./coverage
 import ./margin { Margin }
+import ./standing { Standing }
 import ./survey { Survey }
 import ./tally { Tally }
 import ./threshold { Decision, Threshold }
@@ -13,6 +14,7 @@ pub data Verdict {
   needed: Decision,
   found: Survey,
   margin: Margin?,
+  standing: Standing,
 }
 
 pub fn judge(ended: Visit, threshold: Threshold, decision: Decision) -> Verdict {
@@ -27,6 +29,10 @@ pub fn judge(ended: Visit, threshold: Threshold, decision: Decision) -> Verdict 
 
   // Neither her answer nor an unturned leaf has a say in how sure she could be.
   claim result.margin == margin.of(ended.samples, threshold)
+  claim result.standing == standing.of(ended.samples, threshold)
+
+  // Her standing never contradicts the finding on coverage.
+  claim (result.standing == :not_covered) == not result.found.coverage.is_good()
 
   truth = ended.true_yard().truth()
   needed = threshold.decide(truth) else panic("a yard has leaves")
@@ -36,6 +42,7 @@ pub fn judge(ended: Visit, threshold: Threshold, decision: Decision) -> Verdict 
     needed,
     found: Survey.new(ended, threshold),
     margin: margin.of(ended.samples, threshold),
+    standing: standing.of(ended.samples, threshold),
   }
 }
 

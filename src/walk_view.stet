@@ -8,6 +8,7 @@ import ./leaf_picture
 import ./margin
 import ./outing { Notice, Outing }
 import ./palette
+import ./standing { Standing }
 import ./threshold { Decision }
 import ./visit { Visit }
 import ./wording { clock }
@@ -48,9 +49,12 @@ pub fn show(edit current: Outing) -> Decision? {
   claim before heat.show_legend(_, stated) { stated == hers }
   claim before heat.of(_, _, used) { used == hers }
 
-  // They give the margin of her own leaves.
+  // They give the margin and the standing of her own leaves, but the standing only on a first walk.
   spec samples = (old current).visit.samples
   claim before wording.margin_line(stated) { stated == margin.of(samples, hers) }
+  claim before standing_line(stated) {
+    stated == standing.of(samples, hers) and (old current).exercise == :first_walk
+  }
 
   // It can't fetch the yard, total it or grow it again, and only its keys look at a leaf.
   claim never uses Visit.true_yard
@@ -60,9 +64,13 @@ pub fn show(edit current: Outing) -> Decision? {
 
   threshold = current.exercise.threshold()
   title_line(current)
-  ui.row(height: :fixed(yard_map.height), gap: 1, () => {
-    ui.canvas(width: :fixed(yard_map.width), (edit frame) => {
-      yard_map.draw_visit(edit frame, current.visit, threshold)
+  ui.row(height: :fixed(yard_map.height + 1), gap: 1, () => {
+    ui.column(width: :fixed(yard_map.width), () => {
+      ui.canvas(height: :fixed(yard_map.height), (edit frame) => {
+        yard_map.draw_visit(edit frame, current.visit, threshold)
+      })
+
+      heat.show_legend(:aphids, threshold)
     })
 
     ui.column(width: :fill, () => {
@@ -75,8 +83,6 @@ pub fn show(edit current: Outing) -> Decision? {
       certainty(current)
     })
   })
-
-  heat.show_legend(:aphids, threshold)
 
   notice_line(
     if current.visit.has_time_for_leaf() { current.notice } else { :refused(:out_of_time) }
@@ -177,7 +183,14 @@ fn plant_at_hand(current: Outing) {
 
 // How sure she can be, for both the notebook and the box.
 fn certainty(current: Outing) {
-  ui.label(wording.margin_line(margin.of(current.visit.samples, current.exercise.threshold())))
+  samples = current.visit.samples
+  threshold = current.exercise.threshold()
+  ui.label(wording.margin_line(margin.of(samples, threshold)))
+  if current.exercise.shows_standing { standing_line(standing.of(samples, threshold)) }
+}
+
+fn standing_line(hers: Standing) {
+  ui.label(hers.title, style: if hers == :enough { palette.good } else { palette.plain })
 }
 
 fn notice_line(notice: Notice) {
