@@ -11,7 +11,7 @@ fn picture(sample: Sample) -> Text {
 }
 
 test "every insect is drawn once" (leaf: Leaf, aphids: Aphids, ladybugs: Ladybugs) {
-  drawn = picture(Sample { leaf, insects: Insects { aphids, ladybugs } })
+  drawn = picture(Sample { leaf, insects: Insects { aphids, ladybugs }, time_left: 0s })
   var dots = 0
   for count, mark in aphid_dots { dots += count * drawn.count(mark) }
   expect dots == aphids and drawn.count("●") == ladybugs

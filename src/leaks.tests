@@ -2,7 +2,7 @@
 import extra/tui { Frame, Run }
 import ./app { App }
 import ./exercise { Exercise }
-import ./screens { app_in, down, draw, enter, escape, lap }
+import ./screens { app_in, down, draw, enter, escape, lap, plain_lines, press, timing_in }
 import ./tally { Insects }
 import ./yard { Yard }
 
@@ -48,6 +48,18 @@ test "her margin and her standing give no leaf away" {
   yard_number: u32 = each(0, 5, 56)
   for filling in fillings {
     expect_no_leak(:first_walk, yard_number, [lap] + ending, filling)
+  }
+}
+
+test "her timing is the same whatever is on the leaves that she didn't turn" {
+  walk = lap + "1".repeat(each(0, 30))
+  var state = App.new(each(u32(0), u32(56)))
+  _ = press(edit state, enter + walk)
+  :walking(walked) = copy state.screen else panic("she's still walking")
+  found = timing_in(plain_lines(press(edit state, "{enter}t")))
+  for filling in fillings {
+    var other = app_in(Yard.filled_by(leaf => walked.visit.seen_on(leaf) else filling))
+    expect timing_in(plain_lines(press(edit other, "{walk}{enter}t"))) == found
   }
 }
 

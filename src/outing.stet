@@ -85,14 +85,17 @@ pub fn Outing.turn_leaf(edit self, number: LeafNumber) {
   claim if @notice is not :turned(_) { @visit.samples == (old self).visit.samples }
 
   leaf = Leaf { plant: @visit.position, number }
-  is_new = @visit.seen_on(leaf) is none
+  first_look = @visit.samples.first_where(sample => sample.leaf == leaf)
   insects = @visit.turn_leaf(number) catch refusal {
     @notice = :refused(refusal)
     return
   }
 
-  sample = Sample { leaf, insects }
-  @notice = if is_new { :turned(sample) } else { :turned_again(sample) }
+  @notice = if first_look is some(sample) {
+    :turned_again(sample)
+  } else {
+    :turned(Sample { leaf, insects, time_left: @visit.time_left })
+  }
 }
 
 pub fn Outing.turn_next_leaf(edit self) {

@@ -104,7 +104,14 @@ pub fn mark(aphids: Int, leaves: Int, aphids_per_leaf: Int) -> Text {
   }
 }
 
-pub data Scout { seconds: Int, row: Int = 7, place: Int = 0, turned: List<Leaf> = [] }
+pub data Scout {
+  seconds: Int,
+  row: Int = 7,
+  place: Int = 0,
+  turned: List<Leaf> = [],
+  // The notebook's count of leaves and the seconds left, after every look.
+  looks: List<(Int, Int)> = [],
+}
 
 pub fn Scout.leaf(self, number: Int) -> Leaf {
   Leaf { plant: Plant { row: @row, place: @place }, number }
@@ -136,4 +143,24 @@ fn Scout.turn(edit self, number: Int) {
   if @seconds < 15 { return }
   @seconds -= 15
   _ = @turned.push_unique(@leaf(number))
+  @looks.push((@turned.size, @seconds))
+}
+
+fn clock(seconds: Int) -> Text { "{seconds / 60}:{seconds % 60 / 10}{seconds % 10}" }
+
+pub fn Scout.timing(self, yard: Yard, aphids_per_leaf: Int) -> Text {
+  for (leaves, seconds) in @looks {
+    spent = seconds - @seconds
+    if spent > 180 and standing(yard, @turned[..leaves], aphids_per_leaf) == "Enough to decide" {
+      return "Timing: late You had seen enough at leaf {leaves}, and went on for {clock(spent)}."
+    }
+  }
+
+  if standing(yard, @turned, aphids_per_leaf) == "Enough to decide" {
+    "Timing: good You had seen enough, and stopped with {clock(@seconds)} left."
+  } else if @seconds >= 180 {
+    "Timing: early You hadn't seen enough, and stopped with {clock(@seconds)} left."
+  } else {
+    "Timing: ran out You hadn't seen enough, but had little or no time left."
+  }
 }

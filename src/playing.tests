@@ -4,7 +4,7 @@ import ./app { App }
 import ./exercise { Exercise }
 import ./layout { all_plants }
 import ./plain { Scout }
-import ./screens { box_lines, down, enter, escape, plain_lines, press }
+import ./screens { box_lines, down, enter, escape, plain_lines, press, timing_in }
 import ./terms { statement, terms_of }
 import ./yard { Yard }
 
@@ -56,9 +56,10 @@ fn expect_review(screen: Str, scout: Scout, yard: Yard, limit: Int, said: Str) {
   expect lines[6].starts_with(
     if plain.is_covered(scout.turned) { "Coverage: good" } else { "Coverage: poor" }
   )
-  expect lines.has(
-    "{plain.margin(scout.turned, limit)}. {plain.standing(yard, scout.turned, limit)}."
-  )
+  expect timing_in(lines) == [
+    scout.timing(yard, limit),
+    "{plain.margin(scout.turned, limit)}. {plain.standing(yard, scout.turned, limit)}.",
+  ]
 }
 
 // Types each run of keys, and opens and closes the box between them.

@@ -4,12 +4,15 @@ import ./comparison_view
 import ./coverage { Block, Coverage, Share }
 import ./heat
 import ./lesson
+import ./margin { Margin }
 import ./palette
 import ./review { Page, Review }
+import ./standing { Standing }
 import ./threshold { Threshold }
+import ./timing { Timing }
 import ./truth_view
 import ./verdict { Verdict }
-import ./wording
+import ./wording { clock }
 
 pub fn show(edit shown: Review) {
   // Looking through the review changes none of its findings.
@@ -20,6 +23,12 @@ pub fn show(edit shown: Review) {
   claim before answer(_, stated) { stated == hers }
   claim before heat.show_legend(_, stated) { stated == hers }
   claim before heat.of(_, _, used) { used == hers }
+
+  // The finding on timing is given what was judged.
+  spec judged = (old shown).verdict
+  claim before stopping(stopped, measured, reached) {
+    stopped == judged.timing and measured == judged.margin and reached == judged.standing
+  }
 
   ui.label("Review of {shown.exercise.title}, yard {shown.yard_number}", style: palette.heading)
   match shown.page {
@@ -43,9 +52,11 @@ fn findings(shown: Review) {
   judged = shown.verdict
   ui.column(gap: 1, () => {
     answer(judged, shown.exercise.threshold())
+
+    // With all three faults in her coverage, there's no room for a gap between these.
     ui.column(() => {
       spread(judged.found.coverage)
-      ui.label("{wording.margin_line(judged.margin)}. {judged.standing.title}.")
+      stopping(judged.timing, judged.margin, judged.standing)
     })
 
     ui.text(lesson.of(judged).message)
@@ -95,6 +106,21 @@ fn spread(measured: Coverage) {
   }
 
   finding("Coverage", if measured.is_good() { "good" } else { "poor" }, measured.is_good(), details)
+}
+
+fn stopping(stopped: Timing, measured: Margin?, reached: Standing) {
+  (outcome, reason): (Str, Text) = match stopped {
+    :late(leaf, overrun) =>
+      ("late", "You had seen enough at leaf {leaf}, and went on for {clock(overrun)}.")
+    :good(left) => ("good", "You had seen enough, and stopped with {clock(left)} left.")
+    :early(left) => ("early", "You hadn't seen enough, and stopped with {clock(left)} left.")
+    :ran_out => ("ran out", "You hadn't seen enough, but had little or no time left.")
+  }
+
+  finding("Timing", outcome, stopped is :good(_), [
+    reason,
+    "{wording.margin_line(measured)}. {reached.title}.",
+  ])
 }
 
 fn share_text(share: Share) -> Text { "{share.leaves} from block {share.block.letter()}" }

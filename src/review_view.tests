@@ -100,7 +100,7 @@ test "the longest review fits on the screen, and an empty sample is never right"
 
 // The lines of the finding on coverage.
 fn coverage_in(lines: [Text]) -> List<Text> {
-  end = lines.find_where(line => line.lower_ascii().contains("margin")) else panic("it comes next")
+  end = lines.find_where(line => line.starts_with("Timing:")) else panic("it comes next")
   copy lines[6..end]
 }
 
@@ -252,7 +252,10 @@ test "one plant's leaves have all three faults, which fit on the screen, and no 
     "Your leaves were uneven: 4 from block E, and 0 from block A.",
     "Over half of your leaves came from beside the fence.",
   ]
-  expect lines[21].starts_with("Reliability is how often") and lines[23].ends_with("q quit")
+  expect lines[9] == "Timing: early You hadn't seen enough, and stopped with 17:00 left."
+  expect lesson_in(lines).starts_with("Your sample didn't stand for the yard.")
+  expect lines[15].starts_with("The truth") and lines[16..22].all(row => row.ends_with(" of 100"))
+  expect lines[22].starts_with("Reliability is how often") and lines[23].ends_with("q quit")
   expect not lines.any(line => line.contains("…"))
   expect coverage_in(findings_in(5, "", "w")) == [too_few]
 }

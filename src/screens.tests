@@ -69,3 +69,9 @@ pub fn lesson_in(lines: [Text]) -> Text {
   expect lines[header - 3] == "" and lines[header - 1] == ""
   lines[header - 2]
 }
+
+// The two lines of the review's finding on timing.
+pub fn timing_in(lines: [Text]) -> List<Text> {
+  first = lines.find_where(line => line.starts_with("Timing:")) else panic("it has no such finding")
+  copy lines[first..first + 2]
+}

@@ -1,10 +1,11 @@
-// Judges a visit that has ended. Its answer and its coverage are separate findings.
+// Judges a visit that has ended. Its answer, its coverage and its timing are separate findings.
 import ./coverage
 import ./margin { Margin }
 import ./standing { Standing }
 import ./survey { Survey }
 import ./tally { Tally }
 import ./threshold { Decision, Threshold }
+import ./timing { Timing }
 import ./visit { Visit }
 
 pub data Verdict {
@@ -15,6 +16,7 @@ pub data Verdict {
   found: Survey,
   margin: Margin?,
   standing: Standing,
+  timing: Timing,
 }
 
 pub fn judge(ended: Visit, threshold: Threshold, decision: Decision) -> Verdict {
@@ -27,9 +29,10 @@ pub fn judge(ended: Visit, threshold: Threshold, decision: Decision) -> Verdict 
   // Her answer has no say in whether she covered the yard.
   claim result.found.coverage == coverage.measure(ended.sampled_leaves())
 
-  // Neither her answer nor an unturned leaf has a say in how sure she could be.
+  // Neither her answer nor an unturned leaf has a say in how sure she could be, or in her timing.
   claim result.margin == margin.of(ended.samples, threshold)
   claim result.standing == standing.of(ended.samples, threshold)
+  claim result.timing == timing.of(ended.samples, ended.time_left, threshold)
 
   // Her standing never contradicts the finding on coverage.
   claim (result.standing == :not_covered) == not result.found.coverage.is_good()
@@ -43,6 +46,7 @@ pub fn judge(ended: Visit, threshold: Threshold, decision: Decision) -> Verdict 
     found: Survey.new(ended, threshold),
     margin: margin.of(ended.samples, threshold),
     standing: standing.of(ended.samples, threshold),
+    timing: timing.of(ended.samples, ended.time_left, threshold),
   }
 }
 

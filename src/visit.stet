@@ -11,7 +11,12 @@ pub const time_per_leaf = 15s
 pub type Allowance = Duration where it >= 0s
 pub type Refusal = fence | out_of_time
 
-pub data Sample { leaf: Leaf, insects: Insects }
+pub data Sample {
+  leaf: Leaf,
+  insects: Insects,
+  // What was on the clock just after her first look at the leaf.
+  time_left: Duration,
+}
 
 pub type Visit {
   // This is private, so that the screens can only show what she has sampled.
@@ -28,6 +33,8 @@ pub type Visit {
   // What she wrote down is what's on the leaf, and no leaf is written down twice.
   claim every sample in @samples { sample.insects == @hidden.insects_on(sample.leaf) }
   claim every sample in @samples { @samples.count(other => other.leaf == sample.leaf) == 1 }
+  // No sample is dated before the visit began, or after now.
+  claim every sample in @samples { @time_left <= sample.time_left <= @allowance }
   // She walks from the gate a plant at a time, and only samples plants that she has stood at.
   claim @route.first() == gate and @route.last() == @position
   claim every stop in 1..@route.size { is_one_step(@route[stop - 1], @route[stop]) }
@@ -106,14 +113,17 @@ pub fn Visit.turn_leaf(edit self, number: LeafNumber) -> Insects {
     if (old @samples).any(sample => sample.leaf == turned) {
       @samples == old @samples
     } else {
-      @samples == old @samples + [Sample { leaf: turned, insects: result }]
+      @samples == old @samples + [Sample { leaf: turned, insects: result, time_left: @time_left }]
     }
   }
 
   @spend(time_per_leaf)
   leaf = Leaf { plant: @position, number }
   insects = @hidden.insects_on(leaf)
-  if @seen_on(leaf) is none { @samples.push(Sample { leaf, insects }) }
+  if @seen_on(leaf) is none {
+    @samples.push(Sample { leaf, insects, time_left: @time_left })
+  }
+
   insects
 }
 
