@@ -1,11 +1,14 @@
 // What the review tells her to learn from her visit.
-import ./verdict { Verdict }
+import ./threshold { Decision, Threshold }
+import ./verdict { Verdict, judge }
+import ./visit { Visit }
 
 // A sample with good coverage can still be biased, so no message calls one fair.
 pub table Lesson | message: Str {
   well_done      | "That's good scouting: you covered the yard, and followed your sample."
   right_anyway   | "You were right, though your sample pointed the other way."
   misled         | "Your sample misled you. That's bad luck, unless you favored some plants."
+  too_close      | "Your sample was too close to call. Use your time to sample more plants."
   lucky          | "You were right, but don't count on it. Spread your sample evenly next time."
   poor_sample    | "Your sample didn't stand for the yard. Spread it evenly through every block."
   misread        | "Your own sample pointed to the right answer. Check it against the threshold."
@@ -15,13 +18,17 @@ pub table Lesson | message: Str {
 pub fn of(judged: Verdict) -> Lesson {
   spec has_covered = judged.found.coverage.is_good()
   spec has_followed_sample = judged.found.suggested == judged.decision
+  spec is_early = judged.timing is :early(_)
 
-  // She's praised, or excused, just when she covered the yard and followed her sample.
-  claim (result == :well_done) == (has_covered and has_followed_sample and judged.is_right())
-  claim (result == :misled) == (has_covered and has_followed_sample and not judged.is_right())
+  // She's praised, or excused, just when she covered the yard, followed her sample and wasn't
+  // early.
+  spec is_blameless = has_covered and has_followed_sample and not is_early
+  claim (result == :well_done) == (is_blameless and judged.is_right())
+  claim (result == :misled) == (is_blameless and not judged.is_right())
+  claim (result == :too_close) == (has_covered and has_followed_sample and is_early)
 
   // No lesson contradicts the findings on her answer, her coverage or her sample.
-  claim (result is :well_done | :right_anyway | :lucky) == judged.is_right()
+  claim result == :too_close or (result is :well_done | :right_anyway | :lucky) == judged.is_right()
   claim if result is :lucky | :poor_sample { not has_covered }
   claim if result == :misread { judged.found.suggested == judged.needed }
   claim if result is :right_anyway | :poor_sample | :both_wrong {
@@ -30,7 +37,16 @@ pub fn of(judged: Verdict) -> Lesson {
 
   is_covered = judged.found.coverage.is_good()
   suggested = judged.found.suggested
-  choose(is_covered, judged.is_right(), suggested == judged.needed, suggested == judged.decision)
+  usual =
+    choose(is_covered, judged.is_right(), suggested == judged.needed, suggested == judged.decision)
+  if judged.timing is :early(_) and usual is :well_done | :misled { :too_close } else { usual }
+}
+
+// Nobody is told to sample more unless her sample was too close to call, and she had time to.
+pub proof fn advice_can_be_followed(ended: Visit, threshold: Threshold, decision: Decision) {
+  claim if judge(ended, threshold, decision) returns judged and of(judged) == :too_close {
+    judged.standing is :aphids_close | :ladybugs_close and ended.time_left >= 3m
+  }
 }
 
 table choose(is_covered: Bool, is_right: Bool, is_sample_right: Bool, is_followed: Bool) -> Lesson {

@@ -1,9 +1,7 @@
 // Scouts who choose their leaves by what they see. Coverage can't always tell that they did.
 import ./exercise { Exercise }
 import ./layout { Direction, LeafNumber }
-import ./verdict { judge }
-import ./visit { Visit }
-import ./threshold { Decision }
+import ./plain
 
 data Habit { favors_infested_plants: Bool, leaves_if_favored: LeafNumber }
 
@@ -38,13 +36,22 @@ test "a biased sample is never called fair, and she's warned of the habit if it 
 ) {
   // Two leaves of a favored plant keep her sample even, and four seldom do.
   habit = Habit { favors_infested_plants, leaves_if_favored: each(2, 4) }
-  ended = biased_visit(chosen, yard_number, habit)
+  var ended = biased_visit(chosen, yard_number, habit)
+
+  // She stops with over three minutes left, or idles until she can't be early.
+  stops_at_once = each(true, false)
+  while not stops_at_once and ended.has_time_for_leaf() { _ = ended.turn_leaf(1) }
+  standing =
+    plain.standing(chosen.grow(yard_number), ended.sampled_leaves(), chosen.aphids_per_leaf)
+  is_early = stops_at_once and standing != "Enough to decide"
+
   for decision in Decision.all {
     judged = judge(ended, chosen.threshold(), decision)
     message = of(judged).message
     expect not message.contains("fair")
     if judged.found.coverage.is_good() and judged.found.suggested == decision {
-      expect message.contains("you favored some plants") == not judged.is_right()
+      expect message.contains("you favored some plants") == not (judged.is_right() or is_early)
+      expect message.contains("too close to call") == is_early
     }
   }
 }

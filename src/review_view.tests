@@ -1,5 +1,5 @@
 import ./app { App }
-import ./screens { app_in, enter, escape, lesson_in, lopsided_walk, plain_lines, press }
+import ./screens { app_in, enter, escape, lap, lesson_in, lopsided_walk, plain_lines, press }
 import ./tally { Insects }
 import ./yard { Yard }
 
@@ -193,17 +193,23 @@ test "a scout who lingers at the worst plants isn't told that her sample was fai
     == "Your sample didn't stand for the yard. Spread it evenly through every block."
 }
 
+const too_close = "Your sample was too close to call. Use your time to sample more plants."
+
 test "a mild bias passes as good coverage, but she's warned of it if it misleads her" {
+  // Both yards can wait. She finds 8.0 aphids a leaf in the first, and 12.0 in the second.
+  (in_the_west, expected) = each(
+    (u16(20), too_close),
+    (u16(30), "Your sample misled you. That's bad luck, unless you favored some plants."),
+  )
   var state = app_in(Yard.filled_by(leaf => Insects {
-    aphids: if leaf.plant.place < 6 { 20 } else { 0 },
+    aphids: if leaf.plant.place < 6 { in_the_west } else { 0 },
     ladybugs: 0,
   }))
 
   walk = "kkl12lll12" + "lll1".repeat(6) + "kkk1" + "hhh1".repeat(5) + "hhh12hhh12"
   lines = plain_lines(press(edit state, "{walk}{enter}t"))
   expect lines[1].starts_with("Answer: wrong") and lines[6].starts_with("Coverage: good")
-  expect lesson_in(lines)
-    == "Your sample misled you. That's bad luck, unless you favored some plants."
+  expect lesson_in(lines) == expected
 }
 
 // The findings on "First walk" in this yard, after she takes this walk and gives this answer.
@@ -258,4 +264,26 @@ test "one plant's leaves have all three faults, which fit on the screen, and no 
   expect lines[22].starts_with("Reliability is how often") and lines[23].ends_with("q quit")
   expect not lines.any(line => line.contains("…"))
   expect coverage_in(findings_in(5, "", "w")) == [too_few]
+}
+
+test "if she's early she's neither praised nor excused, and timing changes no other lesson" {
+  (yard_number, more, key, answer_found, timing_found, expected): (u32, Text, Str, Str, Str, Str) =
+    each(
+      (56, "", "t", "wrong", "early", too_close),
+      (5, "", "t", "right", "early", too_close),
+      (56, "kl1lll1lll1lll1lll1lll1", "w", "right", "good", "That's good scouting"),
+      (0, "1".repeat(12), "w", "right", "good", "That's good scouting"),
+      (0, "1".repeat(12) + "l", "w", "right", "late", "That's good scouting"),
+      (5, "1".repeat(28), "t", "right", "ran out", "That's good scouting"),
+      (56, "1".repeat(28), "t", "wrong", "ran out", "Your sample misled you"),
+      (56, "", "w", "right", "early", "You were right, though"),
+      (56, "", "r", "wrong", "early", "Your sample pointed the wrong way"),
+      (5, "", "w", "wrong", "early", "Your own sample pointed to the right answer"),
+      (0, "234", "w", "right", "early", "You were right, but don't count on it"),
+    )
+  lines = findings_in(yard_number, lap + more, key)
+  expect lines[1].starts_with("Answer: {answer_found}")
+  expect lines[6].starts_with(if more == "234" { "Coverage: poor" } else { "Coverage: good" })
+  expect lines[7].starts_with("Timing: {timing_found}")
+  expect lesson_in(lines).starts_with(expected)
 }
