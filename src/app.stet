@@ -11,9 +11,19 @@ pub data App {
   screen: Screen = :menu,
   exercise: Exercise = :first_walk,
   next_yard_number: YardNumber,
+  // The card hides `screen`, which keeps her place meanwhile.
+  is_card_open: Bool = false,
 }
 
 pub fn App.new(first_yard_number: YardNumber) -> App { App { next_yard_number: first_yard_number } }
+
+pub fn App.offers_card(self) -> Bool {
+  match @screen {
+    :menu => true
+    :walking(current) => not current.is_deciding and not current.is_quitting
+    :reviewing(_) => false
+  }
+}
 
 // Begins the chosen exercise in a yard that she hasn't seen.
 pub fn App.start(edit self) {

@@ -43,8 +43,8 @@ test "no notice gives a leaf away, and nor does either box" {
 }
 
 // After the lap, these yards give each standing that a covered yard can.
-test "her margin and her standing give no leaf away" {
-  ending: List<Text> = each([], [enter])
+test "her margin, her standing and the card give no leaf away" {
+  ending: List<Text> = each([], [enter], ["?"])
   yard_number: u32 = each(0, 5, 56)
   for filling in fillings {
     expect_no_leak(:first_walk, yard_number, [lap] + ending, filling)
@@ -65,7 +65,7 @@ test "her timing is the same whatever is on the leaves that she didn't turn" {
 
 // The keys of the yard and of the review, apart from those that would end the visit.
 const keyboard: List<Text> = [
-  "h", "j", "k", "k", "l", "l", " ", "1", "2", "3", "4", "\r", "\x1b", "\t", "b", "n", "m",
+  "h", "j", "k", "k", "l", "l", " ", "1", "2", "3", "4", "\r", "\x1b", "\t", "b", "n", "m", "?",
 ]
 
 type FiveDigits = u32 where 10_000 <= it < 99_999  // Both yards' titles are then as wide.

@@ -30,7 +30,7 @@ test "q and y end a visit, and the terminal is put back" {
 
 test "Ctrl-C never asks, and isn't a success" {
   run_as_written()
-  Stdin.after(1s, each("", "\rl", "\rl\r", "\rlq") + "\x03")
+  Stdin.after(1s, each("", "\rl", "\rl\r", "\rlq", "?", "\rl?") + "\x03")
   expect main() == 130 and Terminal.mode is :normal
 }
 
@@ -91,6 +91,7 @@ const keyboard: List<Text> = [
   "b",
   "n",
   "m",
+  "?",
 ]
 
 test "keys do the same however quickly they arrive" (choices: List<u8>) {
@@ -102,6 +103,12 @@ test "keys do the same however quickly they arrive" (choices: List<u8>) {
 test "the question takes the keys that come right behind q, and no more" {
   keys: List<Text> = [escape, "l", enter, "q", "w", "q", escape, escape, "q", "q", "l", "n", "1"]
   expect screen_after(keys, each(0ms, 10ms, 1s)) == screen_after([escape, "l", "1"], 1s)
+}
+
+test "q, Ctrl-L and Ctrl-Z only close the card, and a paste leaves it open" {
+  closing = each("q", "\x0c", "\x1a", "\x1b[200~lll\x1b[201~l")
+  keys: List<Text> = [escape, "?", closing, "1"]
+  expect screen_after(keys, each(0ms, 1s)) == screen_after([escape, "1"], 1s)
 }
 
 test "the yard after the last one has a number that --yard accepts" {

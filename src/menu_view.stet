@@ -4,14 +4,10 @@ import ./app { App }
 import ./exercise { Exercise, story }
 import ./palette
 import ./visit { time_across_row, time_along_row, time_per_leaf }
-import ./wording { clock }
+import ./wording { clock, coverage_standard }
 
 const introduction = """
   Aphids and ladybugs are hidden in patches around a yard of hops. Walk the rows and turn over leaves until you've seen enough, and then tell the grower to treat, to wait, or that you'll return to see if the ladybugs have caught up.
-  """
-
-const coverage_standard = """
-  For good coverage, sample two plants or more per block. No block may give more than twice as many leaves as another. Take at most half from beside the fence.
   """
 
 pub fn show(edit state: App) {
@@ -27,7 +23,7 @@ pub fn show(edit state: App) {
   })
 
   ui.spacer()
-  ui.label("↑↓ choose  Enter start  q quit", style: palette.faint)
+  ui.label("↑↓ choose  Enter start  ? help  q quit", style: palette.faint)
 }
 
 fn exercise_list(edit state: App) {

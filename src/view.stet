@@ -1,6 +1,7 @@
 // Centers the current screen in the terminal, and handles the keys that work everywhere.
 import extra/term_ui as ui
 import ./app { App }
+import ./card_view
 import ./menu_view
 import ./review_view
 import ./walk_view
@@ -32,6 +33,11 @@ pub fn show(edit state: App) {
     after.has_findings_of(before)
   }
 
+  // From the key that opens the card to the one that closes it, nothing else changes.
+  claim if (old state).is_card_open or state.is_card_open {
+    identical(state, App { ..old state, is_card_open: state.is_card_open })
+  }
+
   ui.with_size((columns, rows) => {
     if columns < screen_width or rows < screen_height {
       ui.text(
@@ -39,12 +45,22 @@ pub fn show(edit state: App) {
       )
     } else {
       margins = ((columns - screen_width) / 2, (rows - screen_height) / 2)
-      ui.column(height: :fill, padding: margins, () => show_screen(edit state))
+      ui.column(height: :fill, padding: margins, () => show_card_or_screen(edit state))
     }
   })
 
   // This has to come last, so that the yard's screen can take q and ask her first.
   if ui.is_pressed(:char('q')) { ui.quit() }
+}
+
+fn show_card_or_screen(edit state: App) {
+  if state.is_card_open {
+    if card_view.show() { state.is_card_open = false }
+  } else if state.offers_card() and ui.is_pressed(:char('?')) {
+    state.is_card_open = true
+  } else {
+    show_screen(edit state)
+  }
 }
 
 fn show_screen(edit state: App) {

@@ -21,7 +21,8 @@ test "the screen is centered in a large terminal" {
 
 // Every key that some screen listens for, apart from q, and one that none does.
 const keys = [
-  "\r", "\t", "\x1b", "\x1b[A", "\x1b[B", "h", "l", " ", "3", "t", "w", "r", "b", "n", "m", "x",
+  "\r", "\t", "\x1b", "\x1b[A", "\x1b[B", "h", "l", " ", "3", "t", "w", "r", "b", "n", "m", "?",
+  "x",
 ]
 
 test "whatever she types, all of the screen fits and she's told how to leave it" (
@@ -32,7 +33,8 @@ test "whatever she types, all of the screen fits and she's told how to leave it"
   for choice in choices.first_items(25) {
     session.send_keys(keys[choice % keys.size])
     frame = session.render((edit provider) => with ui.View = edit provider { show(edit state) })
-    expect not frame.text().contains("…") and frame.text().contains("q quit")
+    way_out = if state.is_card_open { "Any key closes" } else { "q quit" }
+    expect not frame.text().contains("…") and frame.text().contains(way_out)
   }
 }
 
@@ -52,9 +54,9 @@ test "q quits at once from every screen, if she has no time to lose" {
   expect quits(edit state, "q")
 }
 
-test "q quits at once in a terminal that's too small, even if it was asking" {
+test "q quits at once in a terminal that's too small, even if it was asking or showing the card" {
   var state = App.new(5)
-  before = press(edit state, each("\rl", "\rl\r", "\rlq", "\rl\rq"))
+  before = press(edit state, each("\rl", "\rl\r", "\rlq", "\rl\rq", "?", "\rl?"))
   size = each((79, 24), (80, 23))
   expect not quits(edit state, "yn{escape}", size) and press(edit state, "") == before
   expect quits(edit state, "q", size)
@@ -97,7 +99,7 @@ test "whatever she types while it asks, her visit is as she left it" (
   strays: List<u8>,
 ) {
   var state = App.new(yard)
-  before = draw(edit state, "{enter}l{typing(walk, ["t", "w", "r"])}")
+  before = draw(edit state, "{enter}l{typing(walk, ["t", "w", "r", "?"])}")
   var undisturbed = copy state
   asking = draw(edit state, "q")
   expect not quits(edit state, "q{typing(strays, ["n", escape])}q")

@@ -89,7 +89,7 @@ pub fn show(edit current: Outing) -> Decision? {
   )
   wording.show_threshold(threshold)
   ui.label(
-    "arrows walk  Space next leaf  1-4 that leaf  Enter recommend  q quit",
+    "arrows walk  Space next leaf  1-4 that leaf  Enter recommend  ? help  q quit",
     style: palette.faint,
   )
 

@@ -6,6 +6,10 @@ import ./palette
 import ./tally { Insects, Tally }
 import ./threshold { Decision, Threshold }
 
+pub const coverage_standard = """
+  For good coverage, sample two plants or more per block. No block may give more than twice as many leaves as another. Take at most half from beside the fence.
+  """
+
 pub fn clock(time: Duration) -> Text { "{time.seconds() / 60}:{(time.seconds() % 60).zero_pad(2)}" }
 
 pub fn insects(counted: Insects) -> Text {

@@ -33,6 +33,10 @@ fn main() {
   wait_for(terminal, edit screen, "18:00 left")
   terminal.add("l".bytes)
   wait_for(terminal, edit screen, "17:55 left")
+  terminal.add("?".bytes)
+  wait_for(terminal, edit screen, "When have you seen enough?")
+  terminal.add("q".bytes)
+  wait_for(terminal, edit screen, "17:55 left")
   terminal.add("q".bytes)
   wait_for(terminal, edit screen, "Quit and lose this visit?")
   terminal.add("n".bytes)
