@@ -11,6 +11,7 @@ pub table Exercise | title: Str | allowance: Allowance | aphids_per_leaf: Int
   before_bloom | "Before bloom" | 15m | 10 | false
   hot_spots    | "Hot spots"    | 15m | 5  | false
   rain_coming  | "Rain coming"  | 10m | 8  | false
+  close_call   | "Close call"   | 25m | 8  | false
 }
 
 pub table story(exercise: Exercise) -> Str {
@@ -18,6 +19,7 @@ pub table story(exercise: Exercise) -> Str {
   :before_bloom => "The bines have reached the top wire, and can bear more aphids until they flower."
   :hot_spots    => "Cones are forming, so even a few aphids matter. They sit in small, dense colonies."
   :rain_coming  => "A storm is close, and the grower needs an answer. Make every step count."
+  :close_call   => "This yard is near the threshold. Keep going until you've seen enough."
 }
 
 table conditions(exercise: Exercise) -> Conditions {
@@ -25,6 +27,13 @@ table conditions(exercise: Exercise) -> Conditions {
   :before_bloom => Conditions { patch_count: 3, patch_radius: 4.5, misleading_gate_chance: 0.4 }
   :hot_spots    => Conditions { patch_count: 4, patch_radius: 3.2, misleading_gate_chance: 0.4 }
   :rain_coming  => Conditions { patch_count: 3, patch_radius: 4.5, misleading_gate_chance: 0.4 }
+  :close_call   => Conditions {
+    patch_count: 3,
+    patch_radius: 4.5,
+    misleading_gate_chance: 0.4,
+    shares_under: (0.65, 0.95),
+    shares_over: (1.05, 1.35),
+  }
 }
 
 pub fn Exercise.threshold(self) -> Threshold {

@@ -14,6 +14,10 @@ pub data Conditions {
   patch_radius: F64,
   // The chance that the plants by the gate are made unlike the rest of the yard.
   misleading_gate_chance: F64,
+  // The lowest and highest average, as shares of the threshold, of a yard that can wait and of one
+  // that can't. These usually stay well clear of it, so that a careful sample can tell.
+  shares_under: (F64, F64) = (0.45, 0.8),
+  shares_over: (F64, F64) = (1.2, 1.8),
 }
 
 data Patch { center: Plant, radius: F64, strength: F64 }
@@ -31,20 +35,22 @@ pub fn grow(edit rng: Rng, conditions: Conditions, threshold: Threshold) -> Yard
   colonies = aphid_patches(edit rng, conditions, need, is_gate_misleading)
   hunters = colonies.map(colony => ladybug_patch(edit rng, colony))
 
-  (aphid_total, ladybug_total) = totals(edit rng, need, threshold)
+  (aphid_total, ladybug_total) = totals(edit rng, conditions, need, threshold)
   aphids = scatter(edit rng, aphid_total, colonies, aphid_background)
   ladybugs = scatter(edit rng, ladybug_total, hunters, ladybug_background)
   Yard.filled_by(leaf => Insects { aphids: aphids[leaf.index()], ladybugs: ladybugs[leaf.index()] })
 }
 
-// The totals stay well clear of the threshold, so that a careful sample can usually tell.
-fn totals(edit rng: Rng, need: Decision, threshold: Threshold) -> (F64, F64) {
-  aphid_share = if need == :wait {
-    between(edit rng, 0.45, 0.8)
-  } else {
-    between(edit rng, 1.2, 1.8)
-  }
+fn totals(
+  edit rng: Rng,
+  conditions: Conditions,
+  need: Decision,
+  threshold: Threshold,
+) -> (F64, F64) {
+  (lowest, highest) = if need == :wait { conditions.shares_under } else { conditions.shares_over }
+  aphid_share = between(edit rng, lowest, highest)
 
+  // Where ladybugs matter, they stay well clear of their threshold.
   ladybug_share = match need {
     :treat => between(edit rng, 0.15, 0.55)
     :wait => between(edit rng, 0.15, 2.0)

@@ -36,7 +36,7 @@ fn expect_no_leak(chosen: Exercise, yard_number: u32, keys: [Text], filling: Ins
 }
 
 test "no notice gives a leaf away, and nor does either box" {
-  walk = each("", "l", "h", "1", "11", "     ", "1l2k3", "1".repeat(73), "lh".repeat(109))
+  walk = each("", "l", "h", "1", "11", "     ", "1l2k3", "1".repeat(101), "lh".repeat(151))
   ending: List<Text> = each([], [enter], [enter, escape], ["q"])
   chosen = each(Exercise.all)
   for filling in fillings { expect_no_leak(chosen, 11, [walk] + ending, filling) }
@@ -88,7 +88,7 @@ test "nothing is given away at any plant of the yard" {
 }
 
 test "the menu says nothing about the yard that comes next" (one: u32, another: u32) {
-  choice = down.repeat(each(0..4))
+  choice = down.repeat(each(0..5))
   var state = App.new(one), other = App.new(another)
   expect draw(edit state, choice).runs() == draw(edit other, choice).runs()
 }

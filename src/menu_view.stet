@@ -12,8 +12,8 @@ const introduction = """
 
 pub fn show(edit state: App) {
   ui.label("Scouting the Hop Yard", style: palette.heading)
+  ui.text(introduction)
   ui.column(gap: 1, () => {
-    ui.text(introduction)
     ui.panel("Exercises", height: :fixed(Exercise.all.size + 2), padding: (1, 0), () => {
       exercise_list(edit state)
       if ui.is_pressed(:enter) { state.start() }

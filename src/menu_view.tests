@@ -13,7 +13,7 @@ test "the chosen exercise's threshold is stated before the walk and during it" {
 }
 
 test "each exercise starts with its own allowance" {
-  (index, time) = each((0, "18:00"), (1, "15:00"), (2, "15:00"), (3, "10:00"))
+  (index, time) = each((0, "18:00"), (1, "15:00"), (2, "15:00"), (3, "10:00"), (4, "25:00"))
   var state = App.new(1)
   expect not press(edit state, down.repeat(index)).contains("…")
   expect press(edit state, enter).contains("{time} left")
@@ -21,11 +21,12 @@ test "each exercise starts with its own allowance" {
 
 test "the menu states the times and the standard for coverage that she'll be held to" {
   var state = App.new(1)
-  lines = plain_lines(press(edit state, down.repeat(each(0..4))))
+  lines = plain_lines(press(edit state, down.repeat(each(0..5))))
   for listed in Exercise.all {
     expect lines.has("│ {terms_of(listed).title} {terms_of(listed).minutes}:00 │")
   }
 
+  expect lines[23] == "↑↓ choose Enter start ? help q quit"
   expect lines.has("A step takes 5s along a row or 8s across, and a leaf takes 15s.")
   expect lines.join(" ").contains(
     "For good coverage, sample two plants or more per block. No block may give more than twice as many leaves as another. Take at most half from beside the fence."

@@ -14,7 +14,20 @@ pub table Pattern | title: Str {
 // The row and place of each turn, after the gate.
 fn Pattern.corners(self) -> List<(Int, Int)> {
   match self {
-    :by_the_gate => [(7, 2), (6, 2), (6, 0), (5, 0), (5, 3), (7, 3), (7, 4), (4, 4), (4, 0)]
+    // This has to outlast the longest allowance.
+    :by_the_gate => [
+      (7, 2),
+      (6, 2),
+      (6, 0),
+      (5, 0),
+      (5, 3),
+      (7, 3),
+      (7, 4),
+      (4, 4),
+      (4, 0),
+      (3, 0),
+      (3, 4),
+    ]
     :fence_line => [(7, 23), (0, 23), (0, 0), (6, 0)]
     :diagonal => [(0, 23)]
     :two_rows => [(5, 1), (5, 22), (2, 22), (2, 1)]

@@ -40,3 +40,9 @@ test "with rain coming, the two rows are just on the limit for an even sample" {
 test "a pattern stops where its time runs out" {
   expect Pattern.zigzag.walk(Exercise.first_walk.grow(1), 0s).route == [gate]
 }
+
+test "in a close call, the two rows turn 83 leaves and the zigzag 77" {
+  (pattern, leaves) = each((Pattern.two_rows, 83), (Pattern.zigzag, 77))
+  chosen = Exercise.close_call
+  expect pattern.walk(chosen.grow(0), chosen.allowance).samples.size == leaves
+}

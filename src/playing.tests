@@ -114,7 +114,7 @@ test "any visit shows what the plain rules say" (chosen: Exercise, yard_number: 
 
 test "in every exercise she can cover the yard, spend her last second and still recommend" {
   (key, said) = each(answers)
-  runs: List<Text> = [covering_walk(), "4".repeat(50), " 1", "lhlh", "kjl1 "]
+  runs: List<Text> = [covering_walk(), "4".repeat(70), " 1", "lhlh", "kjl1 "]
   scout = play(each(Exercise.all), 3, runs, key, said)
   expect scout.seconds == 0 and plain.is_covered(scout.turned)
 }

@@ -13,6 +13,7 @@ pub table terms_of(chosen: Exercise) -> Terms {
   :before_bloom => Terms { title: "Before bloom", minutes: 15, aphids: 10 }
   :hot_spots    => Terms { title: "Hot spots", minutes: 15, aphids: 5 }
   :rain_coming  => Terms { title: "Rain coming", minutes: 10, aphids: 8 }
+  :close_call   => Terms { title: "Close call", minutes: 25, aphids: 8 }
 }
 
 pub fn statement(aphids: Int) -> List<Text> {

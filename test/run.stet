@@ -41,7 +41,7 @@ fn main() {
   wait_for(terminal, edit screen, "Quit and lose this visit?")
   terminal.add("n".bytes)
 
-  // This turns more leaves than the longest allowance has time for.
+  // This turns more leaves than she has time for.
   terminal.add("    l".repeat(22).bytes)
   wait_for(terminal, edit screen, "Time's up")
   terminal.add("\rw".bytes)
