@@ -28,6 +28,7 @@ pub fn Review.new(ended: Outing, decision: Decision) -> Review {
   claim result.verdict == judge(ended.visit, ended.exercise.threshold(), decision)
   claim result.exercise == ended.exercise and result.yard_number == ended.yard_number
   claim identical(result.yard, ended.visit.true_yard())
+  claim result.judges(ended)
 
   // Her walk comes first. Then each pattern walks her yard, with her allowance.
   claim result.walks.size == 1 + Pattern.all.size and result.walks[0].survey == result.verdict.found

@@ -22,6 +22,7 @@ pub data Verdict {
 pub fn judge(ended: Visit, threshold: Threshold, decision: Decision) -> Verdict {
   claim result.truth == ended.true_yard().truth() and result.found.estimate == ended.tally()
   claim result.decision == decision
+  claim threshold.decide(result.truth) == result.needed
 
   // Her sample has no say in whether she's right.
   claim result.is_right() == (threshold.decide(ended.true_yard().truth()) == decision)
