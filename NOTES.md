@@ -60,7 +60,7 @@
   sample fair.
 - In "First walk", the plants by the gate are always made unlike the rest of the yard. In the other
   exercises they are in 40% of yards, and with those that differ by chance, the gate may mislead in
-  about 70%.
+  about 60% to 75%.
 - "By the gate" turns every leaf of the nearest plants until its time is up. The other patterns
   space evenly along their routes as many leaves as they have time for.
 - Reliability turns the same leaves in 100 fixed yards of the same exercise. It doesn't replay how she

@@ -4,13 +4,21 @@ A full-screen terminal trainer for new crop scouts. Aphids and ladybugs are hidd
 a yard of hops. You walk the rows and turn over leaves against a time allowance, and then recommend
 treating, waiting or returning.
 
-The review says whether your answer was right and, separately, whether you covered the yard. It sets
-your route and estimate beside the truth and five standard walking patterns, and shows how often each
-route would work in a hundred other yards.
+Your notebook gives a margin around your average, which narrows as you sample more plants. "First walk"
+also shows your standing, which says whether you've seen enough. In the other four exercises you judge
+that for yourself, and in "Close call" every yard is near the threshold.
+
+The review says separately whether your answer was right, whether you covered the yard, and whether you
+stopped at the right time. It sets your route and estimate beside the truth and five standard walking
+patterns, and shows how often each route would work in a hundred other yards.
 
 ## Its limits
 The thresholds, the times and the standard for coverage are for teaching. They aren't advice for a
 real yard.
+
+The margin is the aphid threshold divided by the square root of the number of different plants that
+you've sampled. It's a rule of thumb for teaching. The truth may lie outside it, and a scout who has
+seen enough can still be wrong.
 
 Coverage is judged by where your leaves were: two plants or more in each of the eight blocks, no block
 with more than twice as many leaves as another, and at most half from beside the fence. That can't
@@ -32,7 +40,10 @@ It needs a terminal of at least 80 by 24.
 | Recommendation | t treats, w waits, r returns, and Esc goes back to the yard. |
 | Review | Tab switches between the findings and the true map. On the map, Up and Down choose a route, and b switches between aphids and ladybugs. n starts a new yard, and m opens the menu. |
 
-q quits from anywhere, but once you've spent time on a visit it asks first: y quits, and n or Esc keeps
+On the menu or in the yard, ? shows a card that explains the margin, the standings, timing and coverage.
+It costs no time, and any key but Ctrl-C just closes it.
+
+Anywhere else q quits, but once you've spent time on a visit it asks first: y quits, and n or Esc keeps
 scouting. Ctrl-C never asks. Nothing is saved.
 
 ## What's proved
@@ -62,13 +73,27 @@ These hold for every exercise, yard and walk:
   letter. The menu's words and the findings' are only tested.
 - A sample with good coverage has a leaf from the block farthest from the gate, and at most two fifths
   of its leaves from the gate's block and the next, E and F.
+- Your margin is exactly that quotient, rounded up to a tenth. Another leaf never widens it, and one
+  from a plant that you've sampled leaves it as it was.
+- Your standing is the first on the card that applies, given just your own leaves and the threshold.
+  It's "Not covered yet" just when the review calls your coverage poor. It's never "Enough to decide"
+  while an average within your margin is on the other side of the threshold.
+- Your timing is the first on the card that applies, given just your own leaves, your clock and the
+  threshold. If you're late, it has the leaf with which you had first seen enough, and the time since.
+  Your answer and the leaves that you didn't turn have no say in it.
+- The code that states your margin and standing is given the same ones in the yard, the box and the
+  review, and the review's is given that timing. That they're shown, and in what words, is only tested.
+- Opening the card, reading it and closing it change nothing else, so they cost no time. Its words,
+  which keys open and close it, and that q doesn't quit there, are only tested.
 - The standard patterns walk your yard, with your whole allowance. They start at the gate, move a
   plant at a time, sample only where they've stood, and get no step or leaf for less than you do.
   That they follow their routes and use their time is only tested.
 - Each route's reliability is scored on its own leaves, with the threshold and 100 yards of your
   exercise. Counting the yards that it gets right is only tested.
 - The review calls it good scouting, or says that your sample misled you, just when you covered the
-  yard and gave the answer that your sample pointed to. Showing that lesson is only tested.
+  yard, gave the answer that your sample pointed to, and weren't early. If you did the first two but
+  were early, it says to sample more, and your sample then was too close to call, with three minutes or
+  more left. Showing those lessons is only tested.
 - Looking through the review changes none of its findings.
 
 The proofs are about calls that return, and don't rule out a panic. Indexes and arithmetic that the
@@ -85,10 +110,11 @@ your visit early.
 - That the screens give away nothing about an unturned leaf. The same keys are typed in two yards
   that share only the turned leaves, and have different numbers, and the screens have to match.
 - That the screens show the results above, and let you recommend after the time is up. Whole visits
-  in all four exercises are compared with a plain version of the rules, in src/plain.tests.
+  in all five exercises are compared with a plain version of the rules, in src/plain.tests.
 - Each exercise's threshold and allowance.
-- Growing yards: they're patchy, repeat by number, keep away from the threshold, need each answer
-  about equally often, and have a misleading gate as often as they should.
+- Growing yards: they're patchy, repeat by number, keep their distance from the threshold, need each
+  answer about equally often, and have a misleading gate as often as they should.
+- That the first four exercises keep the yards, patterns and reliability that they had before.
 - That the true map shows the blocks' borders, as double lines that hide no plant and no route.
 - The patterns' routes, and that you can copy each by hand and get its row of the table.
 - That keys do the same however quickly you type them.
