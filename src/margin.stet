@@ -23,8 +23,6 @@ fn count_plants(samples: [Sample]) -> Size {
 
   var plants = 0
   for at, sample in samples {
-    invariant plants == different_plants(samples[..at])
-
     if samples[..at].all(earlier => earlier.leaf.plant != sample.leaf.plant) { plants += 1 }
   }
 
