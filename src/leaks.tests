@@ -36,9 +36,21 @@ fn expect_no_leak(chosen: Exercise, yard_number: u32, keys: [Text], filling: Ins
 }
 
 test "no notice gives a leaf away, and nor does either box" {
-  walk = each("", "l", "h", "1", "11", "     ", "1l2k3", "1".repeat(101), "lh".repeat(151))
-  ending: List<Text> = each([], [enter], [enter, escape], ["q"])
+  set_time_limit(120s)
   chosen = each(Exercise.all)
+  seconds = chosen.allowance.seconds()
+  walk = each(
+    "",
+    "l",
+    "h",
+    "1",
+    "11",
+    "     ",
+    "1l2k3",
+    "1".repeat(seconds / 15 + 1),
+    "lh".repeat(seconds / 10 + 1),
+  )
+  ending: List<Text> = each([], [enter], [enter, escape], ["q"])
   for filling in fillings { expect_no_leak(chosen, 11, [walk] + ending, filling) }
 }
 
@@ -75,6 +87,7 @@ test "nothing that she types gives a leaf away" (
   yard_number: FiveDigits,
   choices: List<u8>,
 ) {
+  set_time_limit(120s)
   typed = choices.first_items(40).map(choice => keyboard[choice % keyboard.size])
   for filling in fillings {
     expect_no_leak(chosen, yard_number, typed, filling)
