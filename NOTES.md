@@ -1,9 +1,10 @@
 # Notes
 
 ## Open questions about the spec
-- Should she be late for going on after a leaf has undone "Enough to decide"? As the ticket has it, the
-  three minutes run from the first time that she had seen enough. So if leaf 17 undoes leaf 16, and she
-  can't settle it again in what's left of them, she's early if she stops and late if she goes on.
+- Should u take back a step after which she has sampled a new leaf? For now it doesn't. If she kept the
+  leaf, she'd have reached it for less than the patterns pay (rule 7). If she lost it, her margin could
+  widen (rule 12), and she'd still know what was on it. Neither is as if she had never taken the step.
+  She's told "There's no step to take back.", though her route shows. Should that have its own words?
 
 ## Rules that must always hold
 1. A leaf has the same insects on it every time I look, for the whole visit.
@@ -20,12 +21,19 @@
     and the review never disagree about it.
 11. My timing is the same whatever I answer, and whatever is on the leaves that I didn't turn.
 12. My margin never widens, and only a plant that I haven't sampled can narrow it.
+13. If I take a step and then take it back, my visit and its review are just as if I had never taken it.
 
 ## Other rules
 - A yard has 8 rows of 24 plants, with 4 leaves in reach on each. The gate is at the southwest corner.
 - A step takes 5 seconds along a row or 8 across, and a leaf takes 15. A second look takes 15 again.
 - Only her actions spend the clock, so thinking is free.
-- "Time's up" is shown once there's no time for another leaf. Nothing is recommended for her.
+- In the yard, u takes back her last step: it leaves her route, and she has its 5 or 8 seconds again.
+  u costs no time, and works after "Time's up". A move that was refused isn't a step.
+- She can take back steps as far as the plant where she last sampled a new leaf, or the gate if she has
+  none. A leaf that was refused doesn't stop her, and nor does a second look, whose 15 seconds stay spent.
+- u puts down the leaf in her hand, as a move does, even if there's no step to take back.
+- "Time's up" is shown in place of any other notice, for as long as there's no time for another leaf.
+  Nothing is recommended for her.
 - Wait is right under the threshold. At or over it, Return is right with enough ladybugs, and Treat
   without. Return never means "I'm not sure".
 - A count that's exactly on the threshold has reached it. One ladybug per 20 aphids is enough.
@@ -51,6 +59,8 @@
   she had first seen enough; good if she has seen enough as she recommends; early with three minutes or
   more left; or else "ran out". Leaves are numbered as the notebook counts them, so a second look
   spends time, but has no number and doesn't start the three minutes again.
+- The three minutes run from the leaf with which she had first seen enough, even if a later leaf undoes
+  that, since she could have stopped there. The owner has settled this.
 - If she's early, she's told that her sample was too close to call, in place of "That's good scouting"
   or "Your sample misled you". Timing changes no other lesson.
 - "Close call" has 25 minutes and a threshold of 8, and its yards are about 5% to 35% under or over
