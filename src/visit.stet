@@ -24,9 +24,11 @@ pub type Visit {
   pub readonly allowance: Allowance,
   pub readonly time_left: Duration,
   pub readonly position: Plant,
-  // Every plant that she has stood at, in order.
+  // Every plant that she has stood at, in order, without the steps that she took back.
   pub readonly route: List<Plant>,
   pub readonly samples: List<Sample> = [],
+  // How many steps led to her latest sample. She can't take those back, or they'd have come free.
+  pub readonly kept_steps: Size = 0,
 }
   // She never spends more than her allowance.
   claim 0s <= @time_left <= @allowance
@@ -69,6 +71,7 @@ pub fn Visit.new(take hidden: Yard, allowance: Allowance) -> Visit {
   claim result.time_left == allowance
     and result.allowance == allowance
     and result.samples.is_empty()
+    and result.kept_steps == 0
 
   Visit { hidden, allowance, time_left: allowance, position: gate, route: [gate] }
 }
@@ -91,12 +94,46 @@ pub fn Visit.walk(edit self, direction: Direction) {
       and @route == old @route + [@position]
       and @time_left == old @time_left - step_time(direction)
       and @samples == old @samples
+      and @kept_steps == old @kept_steps
   }
 
   next = @position.neighbor(direction) else fail Refusal.fence
   @spend(step_time(direction))
   @position = next
   @route.push(next)
+}
+
+// Returns false if she has taken no step since her latest sample, or since the visit began.
+pub fn Visit.take_back_step(edit self) -> Bool {
+  claim result == ((old @route).size - 1 > old @kept_steps)
+  claim if result { @is_one_step_before(old self) } else { identical(self, old self) }
+
+  steps = @route.size - 1
+  if steps == @kept_steps { return false }
+  previous = @route[steps - 1]
+  @time_left += if previous.row == @position.row { time_along_row } else { time_across_row }
+  @position = previous
+  @route.truncate(steps)
+  true
+}
+
+// Whether this visit lacks the other's last step, has that step's time, and is otherwise the same.
+pub spec fn Visit.is_one_step_before(self, other: Visit) -> Bool {
+  cost = if @position.row == other.position.row { 5s } else { 8s }
+  other.route == @route + [other.position]
+    and @time_left == other.time_left + cost
+    and @samples == other.samples
+    and @kept_steps == other.kept_steps
+}
+
+// Any step can be taken back at once, and the whole visit is then as it was.
+pub fn step_back_restores(visit: Visit, direction: Direction) -> ProofOnly<Bool> {
+  claim if succeeds { result }
+
+  var walked = copy visit
+  walked.walk(direction)
+  is_taken_back = walked.take_back_step()
+  proof_only(is_taken_back and identical(walked, visit))
 }
 
 // Looks at a leaf of the plant where she stands. A second look takes as long as the first.
@@ -111,9 +148,10 @@ pub fn Visit.turn_leaf(edit self, number: LeafNumber) -> Insects {
 
   claim if succeeds {
     if (old @samples).any(sample => sample.leaf == turned) {
-      @samples == old @samples
+      @samples == old @samples and @kept_steps == old @kept_steps
     } else {
       @samples == old @samples + [Sample { leaf: turned, insects: result, time_left: @time_left }]
+        and @kept_steps == @route.size - 1
     }
   }
 
@@ -122,6 +160,7 @@ pub fn Visit.turn_leaf(edit self, number: LeafNumber) -> Insects {
   insects = @hidden.insects_on(leaf)
   if @seen_on(leaf) is none {
     @samples.push(Sample { leaf, insects, time_left: @time_left })
+    @kept_steps = @route.size - 1
   }
 
   insects

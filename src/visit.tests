@@ -63,7 +63,29 @@ test "turning every leaf in the yard gives the truth" {
   expect visit.tally() == numbered_yard().truth()
 }
 
-type Action = step(Direction) | look(LeafNumber)
+test "steps are taken back last first, each for what it cost, as far as the gate" {
+  var visit = Visit.new(numbered_yard(), 13s)
+  visit.walk(:east)
+  visit.walk(:north)
+  expect visit.take_back_step()
+  expect visit.time_left == 8s and visit.position == Plant { row: 7, place: 1 }
+  expect visit.take_back_step()
+  expect not visit.take_back_step()
+  expect visit.time_left == 13s and visit.position == gate and visit.route == [gate]
+}
+
+test "the steps that led to a sample can't be taken back, but later ones can" {
+  var visit = Visit.new(numbered_yard(), 1m)
+  visit.walk(:east)
+  _ = visit.turn_leaf(1)
+  expect not visit.take_back_step()
+  visit.walk(:north)
+  expect visit.take_back_step()
+  expect not visit.take_back_step()
+  expect visit.time_left == 40s and visit.route.size == 2 and visit.samples.size == 1
+}
+
+type Action = step(Direction) | look(LeafNumber) | take_back
 
 test "whatever she does, her estimate is of the different leaves that she saw" (
   actions: List<Action>,
@@ -73,6 +95,7 @@ test "whatever she does, her estimate is of the different leaves that she saw" (
     match action {
       :step(direction) => visit.walk(direction) catch _ {}
       :look(number) => _ = seen.add(visit.turn_leaf(number).aphids catch _ { continue })
+      :take_back => _ = visit.take_back_step()
     }
   }
 
