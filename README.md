@@ -36,9 +36,12 @@ It needs a terminal of at least 80 by 24.
 | Screen | Keys |
 |-|-|
 | Menu | Up and Down choose an exercise, and Enter starts it. |
-| Yard | The arrows, or h j k l, walk. Space turns the next leaf, and 1 to 4 turn that leaf. Enter asks for your recommendation. |
+| Yard | The arrows, or h j k l, walk, and u takes back a step. Space turns the next leaf, and 1 to 4 turn that leaf. Enter asks for your recommendation. |
 | Recommendation | t treats, w waits, r returns, and Esc goes back to the yard. |
 | Review | Tab switches between the findings and the true map. On the map, Up and Down choose a route, and b switches between aphids and ladybugs. n starts a new yard, and m opens the menu. |
+
+A step that you take back leaves your route, and you have its time again, even after "Time's up". You
+can go back as far as the plant where you last sampled a new leaf. Leaves can't be taken back.
 
 On the menu or in the yard, ? shows a card that explains the margin, the standings, timing and coverage.
 It costs no time, and any key but Ctrl-C just closes it.

@@ -11,6 +11,8 @@ pub type YardNumber = u32
 pub type Notice =
   | arrived
   | walked
+  | took_back_step
+  | no_step_left
   | turned(Sample)
   | turned_again(Sample)
   | no_leaf_left
@@ -74,6 +76,20 @@ pub fn Outing.walk(edit self, direction: Direction) {
 
   @notice = :walked
   @visit.walk(direction) catch refusal { @notice = :refused(refusal) }
+}
+
+pub fn Outing.take_back_step(edit self) {
+  claim @continues(old self)
+
+  // She takes back exactly one step if she can, and is told whether she did.
+  spec earlier = (old self).visit
+  claim if earlier.route.size - 1 > earlier.kept_steps {
+    @visit.is_one_step_before(earlier) and @notice is :took_back_step
+  } else {
+    identical(@visit, earlier) and @notice is :no_step_left
+  }
+
+  @notice = if @visit.take_back_step() { :took_back_step } else { :no_step_left }
 }
 
 pub fn Outing.turn_leaf(edit self, number: LeafNumber) {

@@ -34,6 +34,14 @@ test "she may go on for three minutes after she has seen enough, and no more" {
   expect timing_after(started(0), lap + "1".repeat(12) + more)[0] == finding
 }
 
+test "a step that she took back doesn't make her late" {
+  (more, finding) = each(
+    ("l", "Timing: late You had seen enough at leaf 16, and went on for 3:05."),
+    ("lu", "Timing: good You had seen enough, and stopped with 6:45 left."),
+  )
+  expect timing_after(started(0), lap + "lh".repeat(18) + more)[0] == finding
+}
+
 test "a second look has no number of its own" {
   expect timing_after(started(0), lap.replace("kkl1", "kkl111") + "1".repeat(13))[0]
     == "Timing: late You had seen enough at leaf 16, and went on for 3:15."

@@ -54,6 +54,12 @@ test "q quits at once from every screen, if she has no time to lose" {
   expect quits(edit state, "q")
 }
 
+test "q quits at once if she has taken back every step" {
+  var state = App.new(5)
+  expect not quits(edit state, "{enter}llkuuqn")
+  expect quits(edit state, each("uq", "uuq"))
+}
+
 test "q quits at once in a terminal that's too small, even if it was asking or showing the card" {
   var state = App.new(5)
   before = press(edit state, each("\rl", "\rl\r", "\rlq", "\rl\rq", "?", "\rl?"))

@@ -58,13 +58,20 @@ spec fn walking_seconds(route: [Plant]) -> Int {
   walking_seconds(route[..route.size - 1]) + if is_along_row { 5 } else { 8 }
 }
 
-// Whether this is the same visit, later on: no insect has changed, no sample is lost, and no time
-// has come back.
+// Whether this is the same visit, later on: no insect has changed, no sample is lost, nor any step
+// that led to one, and no time has come back but that of the steps that have left her route.
 pub spec fn Visit.continues(self, earlier: Visit) -> Bool {
   identical(@hidden, earlier.hidden)
     and @allowance == earlier.allowance
-    and @time_left <= earlier.time_left
+    and @micros_on_leaves() >= earlier.micros_on_leaves()
+    and @kept_steps >= earlier.kept_steps
+    and (every stop in 0..=earlier.kept_steps { @route.get(stop) == earlier.route.get(stop) })
     and every sample in earlier.samples { @samples.has(sample) }
+}
+
+// All the time that she has spent, apart from what her route cost.
+spec fn Visit.micros_on_leaves(self) -> Int {
+  @allowance.micros() - @time_left.micros() - 1_000_000 * walking_seconds(@route)
 }
 
 pub fn Visit.new(take hidden: Yard, allowance: Allowance) -> Visit {

@@ -89,7 +89,7 @@ pub fn show(edit current: Outing) -> Decision? {
   )
   wording.show_threshold(threshold)
   ui.label(
-    "arrows walk  Space next leaf  1-4 that leaf  Enter recommend  ? help  q quit",
+    "arrows walk  u undo  Space next leaf  1-4 leaf  Enter recommend  ? help  q quit",
     style: palette.faint,
   )
 
@@ -116,6 +116,7 @@ fn handle_keys(edit current: Outing) {
     }
   }
 
+  if ui.is_pressed(:char('u')) { current.take_back_step() }
   if ui.is_pressed(:enter) { current.is_deciding = true }
   if ui.is_pressed(:char(' ')) { current.turn_next_leaf() }
   for number in 1..=leaves_per_plant {
@@ -197,6 +198,8 @@ fn notice_line(notice: Notice) {
   match notice {
     :arrived => ui.label("You're just inside the gate. The clock only runs when you act.")
     :walked => ui.label("")
+    :took_back_step => ui.label("You took back a step.")
+    :no_step_left => ui.label("There's no step to take back.")
     :turned(sample) => ui.label("Leaf {sample.leaf.number} has {wording.insects(sample.insects)}.")
     :turned_again(_) => ui.label("You've checked this leaf before. It still counts as one sample.")
     :no_leaf_left => ui.label("You've turned every leaf that you can reach on this plant.")

@@ -1,6 +1,6 @@
 import ./app { App }
 import ./layout { Leaf }
-import ./screens { app_in, down, draw, enter, left, press, right, up }
+import ./screens { app_in, down, draw, enter, escape, lap, left, press, right, started, up }
 import ./tally { Insects }
 import ./yard { Yard }
 
@@ -81,4 +81,109 @@ test "with 14 seconds left she can only walk" {
   expect screen.contains("0:14 left") and screen.contains("Time's up")
   expect screen.contains("[2] not turned") and not screen.contains("●")
   expect press(edit state, "l").contains("0:09 left")
+}
+
+test "the yard lists all of its keys" {
+  expect screen_after("").lines()[23]
+    == "arrows walk  u undo  Space next leaf  1-4 leaf  Enter recommend  ? help  q quit"
+}
+
+const took_back = "You took back a step."
+const no_step = "There's no step to take back."
+const times_up = "Time's up. Press Enter to recommend."
+
+fn expect_at(screen: Str, plant: Str, time_left: Str, notice: Str) {
+  lines = screen.lines()
+  expect lines[0].contains(" {time_left} left")
+  expect lines[1].ends_with(plant)
+  expect lines[19] == notice
+}
+
+test "u takes back one step after another, as far as the gate" {
+  var state = started(5)
+  arrival = press(edit state, "")
+  expect_at(press(edit state, "llk"), "Row 7, plant 3", "17:42", "")
+  expect_at(press(edit state, "u"), "Row 8, plant 3", "17:50", took_back)
+  screen = press(edit state, "uu")
+  expect_at(screen, "Row 8, plant 1", "18:00", took_back)
+  expect screen.lines()[..19] == arrival.lines()[..19]
+  expect_at(press(edit state, "u"), "Row 8, plant 1", "18:00", no_step)
+}
+
+test "a move that was refused isn't a step" {
+  var state = started(5)
+  expect_at(press(edit state, "kh"), "Row 7, plant 1", "17:52", "The fence is in the way.")
+  expect_at(press(edit state, "u"), "Row 8, plant 1", "18:00", took_back)
+}
+
+test "a stretch that she walked twice stays on the map until both steps are taken back" {
+  var state = started(5)
+  once = press(edit state, "llhu")
+  expect_at(once, "Row 8, plant 3", "17:50", took_back)
+  expect once.contains("│ ♣─♣─@ ♣")
+  twice = press(edit state, "u")
+  expect_at(twice, "Row 8, plant 2", "17:55", took_back)
+  expect twice.contains("│ ♣─@ ♣ ♣")
+}
+
+test "u works after her time is up, which she's told until she has time for a leaf" {
+  var state = started(5, :rain_coming)
+  expect_at(press(edit state, "lh".repeat(60) + each("", "l", "1")), "plant 1", "0:00", times_up)
+  expect_at(press(edit state, "uu"), "Row 8, plant 1", "0:10", times_up)
+  expect_at(press(edit state, "u"), "Row 8, plant 2", "0:15", took_back)
+  screen = press(edit state, "1")
+  expect_at(screen, "Row 8, plant 2", "0:00", times_up)
+  expect screen.contains("Notebook: 1 leaf")
+  expect_at(press(edit state, "u"), "Row 8, plant 2", "0:00", times_up)
+}
+
+test "u stops at her latest sample, even on a plant that she had passed before" {
+  var state = started(5)
+  (walk, time_left) = each(("l1", "17:40"), ("lhl ", "17:30"), ("l1lh2", "17:15"))
+  sampled = press(edit state, walk)
+  screen = press(edit state, each("u", "kuu"))
+  expect_at(screen, "Row 8, plant 2", time_left, no_step)
+  expect screen.lines()[14..19] == sampled.lines()[14..19]
+}
+
+test "she can take back a step after a second look, whose time stays spent" {
+  var state = started(5)
+  expect_at(press(edit state, "1lh1u"), "Row 8, plant 2", "17:25", took_back)
+}
+
+test "she can take back a step after finding no leaf left to turn" {
+  var state = started(5)
+  expect_at(press(edit state, "1234lh u"), "Row 8, plant 2", "16:55", took_back)
+}
+
+test "u does nothing in a box, only closes the card, and works after them" {
+  var state = started(5)
+  yard = press(edit state, "l")
+  for (opening, closing) in [(enter, escape), ("q", "n")] {
+    box = press(edit state, opening)
+    expect press(edit state, "u") == box
+    expect press(edit state, closing) == yard
+  }
+
+  expect_at(press(edit state, "?u"), "Row 8, plant 2", "17:55", "")
+  expect_at(press(edit state, "u"), "Row 8, plant 1", "18:00", took_back)
+}
+
+test "u does nothing on the menu or in the review, and a new yard has no step to take back" {
+  var state = App.new(5)
+  for keys in ["", "\rl\rw", "\t"] {
+    before = draw(edit state, keys)
+    expect draw(edit state, "u").runs() == before.runs()
+  }
+
+  expect_at(press(edit state, "nu"), "Row 8, plant 1", "18:00", no_step)
+}
+
+test "steps that she took back leave no trace in the findings or on the true map" {
+  var state = started(0), direct = started(0)
+  expect_at(press(edit state, "{lap}hkk"), "Row 1, plant 1", "9:24", "")
+  findings = draw(edit state, "uuu{enter}w")
+  expect findings.text().contains("You had seen enough, and stopped with 9:45 left.")
+  expect findings.runs() == draw(edit direct, "{lap}{enter}w").runs()
+  expect draw(edit state, "\t").runs() == draw(edit direct, "\t").runs()
 }
