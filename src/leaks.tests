@@ -54,6 +54,11 @@ test "no notice gives a leaf away, and nor does either box" {
   for filling in fillings { expect_no_leak(chosen, 11, [walk] + ending, filling) }
 }
 
+test "taking back a step gives no leaf away, and nor does having none to take back" {
+  walk: Text = each("u", "lu", "l1u", "l1ku")
+  for filling in fillings { expect_no_leak(:first_walk, 11, [walk], filling) }
+}
+
 // After the lap, these yards give each standing that a covered yard can.
 test "her margin, her standing and the card give no leaf away" {
   ending: List<Text> = each([], [enter], ["?"])
@@ -78,6 +83,7 @@ test "her timing is the same whatever is on the leaves that she didn't turn" {
 // The keys of the yard and of the review, apart from those that would end the visit.
 const keyboard: List<Text> = [
   "h", "j", "k", "k", "l", "l", " ", "1", "2", "3", "4", "\r", "\x1b", "\t", "b", "n", "m", "?",
+  "u",
 ]
 
 type FiveDigits = u32 where 10_000 <= it < 99_999  // Both yards' titles are then as wide.

@@ -92,6 +92,7 @@ const keyboard: List<Text> = [
   "n",
   "m",
   "?",
+  "u",
 ]
 
 test "keys do the same however quickly they arrive" (choices: List<u8>) {

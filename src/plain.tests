@@ -111,6 +111,8 @@ pub data Scout {
   turned: List<Leaf> = [],
   // The notebook's count of leaves and the seconds left, after every look.
   looks: List<(Int, Int)> = [],
+  // The rows, places and seconds of each step since her last new leaf.
+  recent_steps: List<(Int, Int, Int)> = [],
 }
 
 pub fn Scout.leaf(self, number: Int) -> Leaf {
@@ -123,6 +125,11 @@ pub fn Scout.press(edit self, key: Char) {
     'l' => @step(0, 1, 5)
     'k' => @step(-1, 0, 8)
     'j' => @step(1, 0, 8)
+    'u' => if @recent_steps.pop() is some((rows, places, seconds)) {
+      @row -= rows
+      @place -= places
+      @seconds += seconds
+    }
     ' ' => if [1, 2, 3, 4].first_where(number => not @turned.has(@leaf(number))) is some(number) {
       @turn(number)
     }
@@ -136,12 +143,14 @@ fn Scout.step(edit self, rows: Int, places: Int, seconds: Int) {
     @row += rows
     @place += places
     @seconds -= seconds
+    @recent_steps.push((rows, places, seconds))
   }
 }
 
 fn Scout.turn(edit self, number: Int) {
   if @seconds < 15 { return }
   @seconds -= 15
+  if not @turned.has(@leaf(number)) { @recent_steps.clear() }
   _ = @turned.push_unique(@leaf(number))
   @looks.push((@turned.size, @seconds))
 }

@@ -4,7 +4,7 @@ import ./app { App }
 import ./exercise { Exercise }
 import ./layout { all_plants }
 import ./plain { Scout }
-import ./screens { box_lines, down, enter, escape, plain_lines, press, timing_in }
+import ./screens { box_lines, down, draw, enter, escape, plain_lines, press, started, timing_in }
 import ./terms { statement, terms_of }
 import ./yard { Yard }
 
@@ -104,7 +104,7 @@ test "any visit shows what the plain rules say" (chosen: Exercise, yard_number: 
   var rng = random.new(seed), runs = List<Text>()
   if rng.chance(0.5) { runs.push(covering_walk()) }
   for _ in 0..rng.below(12) {
-    keys = List.filled_by(1 + rng.below(20), _ => "hjkkll  1234x".char_list()[rng.below(13)])
+    keys = List.filled_by(1 + rng.below(20), _ => "hjkkll  1234xuu".char_list()[rng.below(15)])
     runs.push(keys.map(key => "{key}").join(""))
   }
 
@@ -117,4 +117,38 @@ test "in every exercise she can cover the yard, spend her last second and still 
   runs: List<Text> = [covering_walk(), "4".repeat(70), " 1", "lhlh", "kjl1 "]
   scout = play(each(Exercise.all), 3, runs, key, said)
   expect scout.seconds == 0 and plain.is_covered(scout.turned)
+}
+
+// Up to three moves from where she stands, and then a u for each one that wasn't refused.
+fn slip(edit rng: random.Rng, take scout: Scout) -> Text {
+  var moves = "", steps = 0
+  for _ in 0..rng.below(4) {
+    key = "hjkl".char_list()[rng.below(4)]
+    seconds = scout.seconds
+    scout.press(key)
+    moves.push_char(key)
+    if scout.seconds < seconds { steps += 1 }
+  }
+
+  moves + "u".repeat(steps)
+}
+
+test "a visit whose slips are all taken back has the review of one without them" (
+  chosen: Exercise,
+  yard_number: u32,
+  seed: u32,
+) {
+  var rng = random.new(seed), walk = covering_walk()
+  for _ in 0..rng.below(80) { walk.push_char("hjkl 1".char_list()[rng.below(6)]) }
+
+  var scout = Scout { seconds: 60 * terms_of(chosen).minutes }, with_slips = ""
+  for key in walk.chars {
+    scout.press(key)
+    with_slips.add("{key}{slip(edit rng, scout)}")
+  }
+
+  var steady = started(yard_number, chosen), slipping = started(yard_number, chosen)
+  expect draw(edit slipping, "{with_slips}{enter}w").runs()
+    == draw(edit steady, "{walk}{enter}w").runs()
+  expect draw(edit slipping, "\t").runs() == draw(edit steady, "\t").runs()
 }

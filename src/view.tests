@@ -22,7 +22,7 @@ test "the screen is centered in a large terminal" {
 // Every key that some screen listens for, apart from q, and one that none does.
 const keys = [
   "\r", "\t", "\x1b", "\x1b[A", "\x1b[B", "h", "l", " ", "3", "t", "w", "r", "b", "n", "m", "?",
-  "x",
+  "u", "x",
 ]
 
 test "whatever she types, all of the screen fits and she's told how to leave it" (
@@ -105,7 +105,9 @@ test "whatever she types while it asks, her visit is as she left it" (
   strays: List<u8>,
 ) {
   var state = App.new(yard)
-  before = draw(edit state, "{enter}l{typing(walk, ["t", "w", "r", "?"])}")
+
+  // A u could give her all of her time back, and then q wouldn't ask.
+  before = draw(edit state, "{enter}l{typing(walk, ["t", "w", "r", "?", "u"])}")
   var undisturbed = copy state
   asking = draw(edit state, "q")
   expect not quits(edit state, "q{typing(strays, ["n", escape])}q")

@@ -33,6 +33,8 @@ fn main() {
   wait_for(terminal, edit screen, "18:00 left")
   terminal.add("l".bytes)
   wait_for(terminal, edit screen, "17:55 left")
+  terminal.add("ku".bytes)
+  wait_for(terminal, edit screen, "You took back a step.")
   terminal.add("?".bytes)
   wait_for(terminal, edit screen, "When have you seen enough?")
   terminal.add("q".bytes)
