@@ -41,8 +41,16 @@ pub type Visit {
   claim @route.first() == gate and @route.last() == @position
   claim every stop in 1..@route.size { is_one_step(@route[stop - 1], @route[stop]) }
   claim every sample in @samples { @route.has(sample.leaf.plant) }
+  // Every step that she can take back came after every sample, on her route and by the clock.
+  claim @kept_steps < @route.size and if @samples.is_empty() { @kept_steps == 0 }
+  claim every sample in @samples { @route[..@kept_steps + 1].has(sample.leaf.plant) }
+  claim every sample in @samples {
+    1_000_000 * (walking_seconds(@route) - walking_seconds(@route[..@kept_steps + 1]))
+      <= sample.time_left.micros() - @time_left.micros()
+  }
   // No step or leaf comes free, to her or to a pattern.
-  claim 1000 * (walking_seconds(@route) + 15 * @samples.size) <= @allowance.ms() - @time_left.ms()
+  claim 1_000_000 * (walking_seconds(@route) + 15 * @samples.size)
+    <= @allowance.micros() - @time_left.micros()
   // Nothing that she does changes the insects or the allowance.
   claim every method {
     identical(@hidden, old @hidden) and @allowance == old @allowance
