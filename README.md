@@ -58,8 +58,14 @@ These hold for every exercise, yard and walk:
   never spend more than the exercise's allowance.
 - Asking for a step or a leaf takes just that one. Asking for the next leaf turns one that you haven't
   turned on this plant, or costs nothing if there's none.
-- Until the review, no key changes your yard or exercise, takes a sample away or gives time back.
-  Which key does what is only tested.
+- Any step can be taken back at once, and your visit is then exactly as it was before the step, so
+  it's judged the same.
+- Taking back a step removes just your last one, and gives back just its 5 or 8 seconds. It's refused,
+  and your visit stays as it is, just when you have no step since your latest sample, or none at all.
+  So you've always paid for each sample, and for a walk from the gate that reaches them all.
+- Until the review, no key changes your yard or exercise, takes away a sample or a step that led to
+  one, or gives back any time but that of a step that leaves your route. Which key does what is only
+  tested.
 - Being asked whether to quit leaves your visit exactly as it was, with the recommendation box open if
   it was open, whatever you type meanwhile.
 - Once you've spent time, the yard's screen and its boxes only quit if they have asked and you press
@@ -114,6 +120,8 @@ your visit early.
   that share only the turned leaves, and have different numbers, and the screens have to match.
 - That the screens show the results above, and let you recommend after the time is up. Whole visits
   in all five exercises are compared with a plain version of the rules, in src/plain.tests.
+- That u takes back a step only in the yard, the words of its notices, and that the map and the
+  review's pages show no trace of that step.
 - Each exercise's threshold and allowance.
 - Growing yards: they're patchy, repeat by number, keep their distance from the threshold, need each
   answer about equally often, and have a misleading gate as often as they should.
