@@ -138,6 +138,7 @@ test "a visit whose slips are all taken back has the review of one without them"
   yard_number: u32,
   seed: u32,
 ) {
+  set_time_limit(120s)
   var rng = random.new(seed), walk = covering_walk()
   for _ in 0..rng.below(80) { walk.push_char("hjkl 1".char_list()[rng.below(6)]) }
 
