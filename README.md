@@ -47,10 +47,13 @@ On the menu or in the yard, ? shows a card that explains the margin, the standin
 It costs no time, and any key but Ctrl-C just closes it.
 
 Anywhere else q quits, but once you've spent time on a visit it asks first: y quits, and n or Esc keeps
-scouting. Ctrl-C never asks. Nothing is saved.
+scouting. Ctrl-C never asks, and nor does q in a terminal that's too small. Nothing is saved.
 
 ## What's proved
-These hold for every exercise, yard and walk:
+These hold for every exercise, yard and walk. They're about what the trainer works out. Which key does
+what, and the words, numbers and marks that reach the screen, are only tested.
+
+Walking and sampling:
 - A leaf has the same insects for the whole visit, and turning it gives exactly those.
 - A leaf counts once in your sample however often you check it, and none that you turn is left out.
 - A step takes 5 seconds along a row or 8 across, and a leaf takes 15. Each is allowed just when
@@ -60,49 +63,52 @@ These hold for every exercise, yard and walk:
   turned on this plant, or costs nothing if there's none.
 - Any step can be taken back at once, and your visit is then exactly as it was before the step, so
   it's judged the same.
-- Taking back a step removes just your last one, and gives back just its 5 or 8 seconds. It's refused,
-  and your visit stays as it is, just when you have no step since your latest sample, or none at all.
-  So you've always paid for each sample, and for a walk from the gate that reaches them all.
-- Until the review, no key changes your yard or exercise, takes away a sample or a step that led to
-  one, or gives back any time but that of a step that leaves your route. Which key does what is only
-  tested.
+- Taking back a step removes just your last one, and gives back just its 5 or 8 seconds. You can take
+  back every step since you last turned a new leaf, but none from before that. So you've always paid
+  for each sample, and for a walk from the gate that reaches them all.
+- Until you recommend, no key changes your yard or exercise, or takes away a sample or a step that led
+  to one. The only time that you can get back is that of a step that leaves your route.
+
+The card and quitting:
+- Opening the card, reading it and closing it change nothing else, so they cost no time.
 - Being asked whether to quit leaves your visit exactly as it was, with the recommendation box open if
   it was open, whatever you type meanwhile.
 - Once you've spent time, the yard's screen and its boxes only quit if they have asked and you press
-  y. That q brings up the question, and doesn't reach the outer view's own q, is only tested.
+  y. That q asks there, and doesn't quit at once as it does elsewhere, is only tested.
+
+Your answer and your coverage:
 - A recommendation is reviewed however little time is left. It's right just when it's what the
   exercise's threshold calls for, given the totals of the whole yard. Your sample has no say in that.
-- That same threshold is the one given to the code that states it under the map, in the box that asks
-  for your recommendation and in the review's answer, and to the maps' marks and legends. The words
-  that come out are only tested, and so are the menu and the review's table.
+- The yard's screen, the recommendation box, the review's answer and both maps are all given that same
+  threshold to show. For the menu and the review's table, that's only tested.
 - The rounded average and ladybug ratio never fall on the other side of the threshold from the exact ones.
-- Coverage is good just when the sampled leaves meet the standard on the menu, and each fault is
-  found just when it's there. Your answer and the insects have no say in that. An uneven sample is
-  put down to the blocks that gave most and fewest, with their true counts, and ties go to the earlier
-  letter. The menu's words and the findings' are only tested.
+- Coverage is good just when your leaves meet the standard under "Its limits", and each fault is found
+  just when it's there. Your answer and the insects have no say in that. An uneven sample is put down
+  to the blocks that gave most and fewest, with their true counts, and ties go to the earlier letter.
 - A sample with good coverage has a leaf from the block farthest from the gate, and at most two fifths
   of its leaves from the gate's block and the next, E and F.
-- Your margin is exactly that quotient, rounded up to a tenth. Another leaf never widens it, and one
-  from a plant that you've sampled leaves it as it was.
+
+Whether you've seen enough:
+- Your margin follows the formula under "Its limits", rounded up to a tenth. Another leaf never widens
+  it, and one from a plant that you've sampled leaves it as it was.
 - Your standing is the first on the card that applies, given just your own leaves and the threshold.
   It's "Not covered yet" just when the review calls your coverage poor. It's never "Enough to decide"
   while an average within your margin is on the other side of the threshold.
 - Your timing is the first on the card that applies, given just your own leaves, your clock and the
-  threshold. If you're late, it has the leaf with which you had first seen enough, and the time since.
+  threshold. If you're late, it names the leaf with which you had first seen enough, and the time since.
   Your answer and the leaves that you didn't turn have no say in it.
-- The code that states your margin and standing is given the same ones in the yard, the box and the
-  review, and the review's is given that timing. That they're shown, and in what words, is only tested.
-- Opening the card, reading it and closing it change nothing else, so they cost no time. Its words,
-  which keys open and close it, and that q doesn't quit there, are only tested.
+- The yard's screen, the recommendation box and the review get the same margin and standing from the
+  same leaves.
+
+The review:
 - The standard patterns walk your yard, with your whole allowance. They start at the gate, move a
   plant at a time, sample only where they've stood, and get no step or leaf for less than you do.
   That they follow their routes and use their time is only tested.
-- Each route's reliability is scored on its own leaves, with the threshold and 100 yards of your
-  exercise. Counting the yards that it gets right is only tested.
 - The review calls it good scouting, or says that your sample misled you, just when you covered the
-  yard, gave the answer that your sample pointed to, and weren't early. If you did the first two but
-  were early, it says to sample more, and your sample then was too close to call, with three minutes or
-  more left. Showing those lessons is only tested.
+  yard, gave the answer that your sample pointed to, and weren't early. That the review works out
+  correctly which answer your sample pointed to is only tested.
+- If you were early, it says to sample more in place of either. It only says that when your sample was
+  too close to call, with three minutes or more left.
 - Looking through the review changes none of its findings.
 
 The proofs are about calls that return, and don't rule out a panic. Indexes and arithmetic that the
@@ -122,6 +128,8 @@ your visit early.
   in all five exercises are compared with a plain version of the rules, in src/plain.tests.
 - That u takes back a step only in the yard, the words of its notices, and that the map and the
   review's pages show no trace of that step.
+- That the review gets your answer, route, leaves and clock just as they were when you recommended.
+- Reliability: in how many of 100 other yards a route's leaves point to the right answer.
 - Each exercise's threshold and allowance.
 - Growing yards: they're patchy, repeat by number, keep their distance from the threshold, need each
   answer about equally often, and have a misleading gate as often as they should.
