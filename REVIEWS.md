@@ -42,3 +42,43 @@ These all follow NOTES.md. Each is in "First walk" with `--yard 5`, unless it sa
 - The truth can lie outside the margin. In "Close call" with `--yard 53`, the lap gives 11.0, a margin
   of 2.0 and "Enough to decide", in a yard of 7.2.
 - In a terminal that has shrunk to 79 columns, q ends a visit without asking.
+
+## 2027-01-08, at 64eb172
+**No bug was found.** This review looked at what the one above left out.
+
+### What was tried
+- About 600 visits in a real terminal, against a separately written model, which took its yards and the
+  patterns' routes and leaves from the program. They reached all eight lessons. Each lesson matched, as
+  did every route's row of the table, with its bar and reliability. No text was cut off at 80 by 24.
+- About 970 true maps, for all six routes and both insects: every mark, highlighted plant and step.
+- About 570 pictures of leaves, whose dots added up to the count, even with 187 aphids or 16 ladybugs.
+- Each pattern pays for its steps and leaves, and ends with under 15 seconds left. Yards 0 to 2,999 and
+  reliability's 100 yards all differ, within an exercise and between them. Each pattern's reliability
+  is within 8 points of its score on those 3,000.
+- 40 runs of 60 keys, typed in bursts and one at a time, with Home, End, the page and function keys,
+  Shift-Tab and pastes among them. The screens and their colors matched.
+- Ctrl-C in the yard, both boxes and the card, and SIGINT, SIGTERM, SIGHUP and SIGQUIT, all of which put
+  the terminal back. Closing the terminal, four other values of TERM, mouse and focus reports, control
+  keys, shrinking the terminal on the true map, and n after yard 4294967295.
+
+### For the owner to decide
+None of these breaks SPEC.md, README.md or NOTES.md. The shares are of yards 0 to 2,999.
+
+1. **Should "Two rows" count too many aphids?** Its average is about a fifth too high in every
+   exercise. In "Close call" it's too high in 97% of yards. It points to Treat or Return in 438 of the
+   984 that need Wait, and to Wait in only 2 of the other 2,016. Yet a learner who copies it there with
+   `--yard 53`, finds 8.6 in a yard of 7.2 and says Return is told "That's bad luck, unless you favored
+   some plants." "Zigzag (W)" is about a tenth too high. No screen or page mentions either.
+2. **Should two spots count as covering the yard?** In "Hot spots" with `--yard 0`,
+   `kkkllll1k1l1j1l1k1l1j1lllllllll1k1l1j1l1k1l1j1` samples two clumps of eight plants, where the blocks'
+   corners meet. She finds 2.8 in a yard of 8.7. After Enter and w, her coverage and timing are good, her
+   standing is "Enough to decide", and the lesson is bad luck. Only her reliability shows the fault: 69,
+   against the lap's 96.
+3. **Should a late scout be praised?** In "First walk" with `--yard 0`, the lap, 1 another 39 times, Enter
+   and w give "went on for 9:45", and below it "That's good scouting".
+4. **Should a visit with no leaves have its own lesson?** In "First walk" with `--yard 7`, Enter and w at
+   the gate give "Your sample didn't stand for the yard.", though she has no sample.
+
+### A gap that the owner has already accepted
+- A sound walk can fail. In "First walk" with `--yard 0`, the lap, `k1l1l1`, Enter and w give poor
+  coverage, early timing and "You were right, but don't count on it", with a reliability of 100 of 100.
