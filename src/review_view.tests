@@ -1,4 +1,5 @@
 import ./app { App }
+import ./exercise { Exercise }
 import ./screens { app_in, enter, escape, lap, lesson_in, lopsided_walk, plain_lines, press }
 import ./tally { Insects }
 import ./yard { Yard }
@@ -193,6 +194,7 @@ test "a scout who lingers at the worst plants isn't told that her sample was fai
     == "Your sample didn't stand for the yard. Spread it evenly through every block."
 }
 
+const misled = "Your sample misled you. That can be chance, or where you chose to sample."
 const too_close = "Your sample was too close to call. Use your time to sample more plants."
 
 test "a mild bias passes as good coverage, but she's warned of it if it misleads her" {
@@ -212,9 +214,14 @@ test "a mild bias passes as good coverage, but she's warned of it if it misleads
   expect lesson_in(lines) == expected
 }
 
-// The findings on "First walk" in this yard, after she takes this walk and gives this answer.
-fn findings_in(yard_number: u32, walk: Str, key: Str) -> List<Text> {
-  var state = App.new(yard_number)
+// The findings in this yard, after she takes this walk and gives this answer.
+fn findings_in(
+  yard_number: u32,
+  walk: Str,
+  key: Str,
+  exercise: Exercise = :first_walk,
+) -> List<Text> {
+  var state = App { exercise, next_yard_number: yard_number }
   plain_lines(press(edit state, "{enter}{walk}{enter}{key}"))
 }
 
@@ -286,4 +293,24 @@ test "if she's early she's neither praised nor excused, and timing changes no ot
   expect lines[6].starts_with(if more == "234" { "Coverage: poor" } else { "Coverage: good" })
   expect lines[7].starts_with("Timing: {timing_found}")
   expect lesson_in(lines).starts_with(expected)
+}
+
+test "keeping to two rows isn't called bad luck, whether she stops in time or late" {
+  (second_looks, timing_found) = each((0, "Timing: good"), (13, "Timing: late"))
+  (key, expected): (Str, Str) = each(
+    ("r", misled),
+    ("t", "Your sample pointed the wrong way, and your answer didn't follow it either."),
+  )
+  lines = findings_in(53, lap + "1".repeat(second_looks), key, :close_call)
+  expect lines[1].starts_with("Answer: wrong") and lines[6].starts_with("Coverage: good")
+  expect lines[7].starts_with(timing_found)
+  expect lesson_in(lines) == expected
+}
+
+test "plants bunched where blocks meet pass for good coverage, but aren't called bad luck" {
+  lines = findings_in(0, "kkkllll1k1l1j1l1k1l1j1lllllllll1k1l1j1l1k1l1j1", "w", :hot_spots)
+  expect lines[3].starts_with("The yard: 8.7 ") and lines[4].starts_with("You found: 2.8 ")
+  expect lines[6].starts_with("Coverage: good") and lines[7].starts_with("Timing: good")
+  expect row_of(lines, "Your walk").ends_with(" 69 of 100")
+  expect lesson_in(lines) == misled
 }
