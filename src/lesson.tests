@@ -1,7 +1,11 @@
-// Scouts who choose their leaves by what they see. Coverage can't always tell that they did.
+// Scouts whose choice of leaves or plants is biased. Coverage can't always tell that it was.
+import random
+import ./coverage { Block, block_of }
 import ./exercise { Exercise }
-import ./layout { Direction, LeafNumber }
+import ./layout { Direction, LeafNumber, Plant, all_plants }
 import ./plain
+import ./tally { Insects }
+import ./yard { Yard }
 
 data Habit { favors_infested_plants: Bool, leaves_if_favored: LeafNumber }
 
@@ -54,4 +58,41 @@ test "a biased sample is never called fair, and she's warned of the habit if it 
       expect message.contains("too close to call") == is_early
     }
   }
+}
+
+fn walk_to(edit scout: Visit, plant: Plant) {
+  while scout.position.row != plant.row {
+    scout.walk(if scout.position.row < plant.row { :south } else { :north })
+  }
+
+  while scout.position.place != plant.place {
+    scout.walk(if scout.position.place < plant.place { :east } else { :west })
+  }
+}
+
+test "if her choice of plants is all that misled her, it isn't put down to luck" (
+  chosen: Exercise,
+  seed: u32,
+  are_hers_infested: Bool,
+) {
+  // She samples any two inner plants of each block, and just those are unlike the rest.
+  var rng = random.new(seed)
+  inner = all_plants().filter(plant => not plant.is_beside_fence())
+  hers = Block.all.flat_map(block => rng.sample(inner.filter(plant => block_of(plant) == block), 2))
+  hidden = Yard.filled_by(leaf => Insects {
+    aphids: if hers.has(leaf.plant) == are_hers_infested { 40 } else { 0 },
+    ladybugs: 0,
+  })
+
+  var scout = Visit.new(hidden, 60m)
+  for plant in hers {
+    walk_to(edit scout, plant)
+    _ = scout.turn_leaf(1)
+  }
+
+  // She stops in good time, or late.
+  for _ in 0..each(0, 13) { _ = scout.turn_leaf(1) }
+  judged = judge(scout, chosen.threshold(), if are_hers_infested { :treat } else { :wait })
+  message = of(judged).message
+  expect message.contains("where you chose to sample") and not message.contains("luck")
 }
