@@ -66,8 +66,8 @@
 - "Close call" has 25 minutes and a threshold of 8, and its yards are about 5% to 35% under or over
   that. The others' are about a fifth or more away from theirs, so a fair sample is usually right.
 - If she covers the yard and follows a sample that misleads her, the answer is still wrong. If she
-  wasn't early, the review says that it's bad luck unless she favored some plants. It never calls a
-  sample fair.
+  wasn't early, the review says that it can be chance, or where she chose to sample. It never calls a
+  sample fair or unlucky.
 - In "First walk", the plants by the gate are always made unlike the rest of the yard. In the other
   exercises they are in 40% of yards, and with those that differ by chance, the gate may mislead in
   about 60% to 75%.

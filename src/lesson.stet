@@ -3,11 +3,11 @@ import ./threshold { Decision, Threshold }
 import ./verdict { Verdict, judge }
 import ./visit { Visit }
 
-// A sample with good coverage can still be biased, so no message calls one fair.
+// A sample with good coverage can still be biased, so no message calls one fair or unlucky.
 pub table Lesson | message: Str {
   well_done      | "That's good scouting: you covered the yard, and followed your sample."
   right_anyway   | "You were right, though your sample pointed the other way."
-  misled         | "Your sample misled you. That's bad luck, unless you favored some plants."
+  misled         | "Your sample misled you. That can be chance, or where you chose to sample."
   too_close      | "Your sample was too close to call. Use your time to sample more plants."
   lucky          | "You were right, but don't count on it. Spread your sample evenly next time."
   poor_sample    | "Your sample didn't stand for the yard. Spread it evenly through every block."

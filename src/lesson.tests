@@ -54,7 +54,7 @@ test "a biased sample is never called fair, and she's warned of the habit if it 
     message = of(judged).message
     expect not message.contains("fair")
     if judged.found.coverage.is_good() and judged.found.suggested == decision {
-      expect message.contains("you favored some plants") == not (judged.is_right() or is_early)
+      expect message.contains("where you chose to sample") == not (judged.is_right() or is_early)
       expect message.contains("too close to call") == is_early
     }
   }

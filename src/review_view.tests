@@ -68,14 +68,14 @@ test "a scout who stays by the gate is told all that's wrong with that" {
   expect screen.contains("You were right, but don't count on it.")
 }
 
-test "a fair sample that misleads her is called unlucky, but her answer is still wrong" {
+test "she's told if her sample misled her, but her answer is still wrong" {
   var state = app_in(Yard.filled_by(leaf => Insects {
     aphids: if leaf.number == 1 { 0 } else { 20 },
     ladybugs: 0,
   }))
 
   screen = press(edit state, "{good_walk()}{enter}w")
-  expect screen.contains("Answer: wrong") and screen.contains("That's bad luck")
+  expect screen.contains("Answer: wrong") and screen.contains(misled)
 }
 
 test "the patterns walk her yard, and are set beside her walk and the truth" {
@@ -147,12 +147,12 @@ test "coverage names just the faults that it has, whatever the yard and her answ
   expect coverage_report(walk, each(u16(0), u16(9)), each("t", "w")) == report
 }
 
-test "the lesson tells a poor sample from bad luck and from a misreading" {
+test "the lesson tells a poor sample from a misleading one and from a misreading" {
   (is_covered, is_right, is_sample_right, expected) = each(
     (true, true, true, "That's good scouting"),
     (true, true, false, "You were right, though your sample pointed the other way"),
     (true, false, true, "Your own sample pointed to the right answer"),
-    (true, false, false, "Your sample misled you. That's bad luck"),
+    (true, false, false, misled),
     (false, true, true, "You were right, but don't count on it"),
     (false, true, false, "You were right, but don't count on it"),
     (false, false, true, "Your own sample pointed to the right answer"),
@@ -169,7 +169,7 @@ test "the lesson tells a poor sample from bad luck and from a misreading" {
   expect press(edit state, "{walk}{enter}{if is_right { "t" } else { "w" }}").contains(expected)
 }
 
-test "an answer that her sample didn't point to isn't put down to bad luck" {
+test "an answer that her sample didn't point to isn't put down to her sample" {
   // The yard needs treating, her sample says to wait, and she says that she'll return.
   var state = app_in(Yard.filled_by(leaf => Insects {
     aphids: if leaf.number == 1 { 0 } else { 20 },
@@ -199,10 +199,7 @@ const too_close = "Your sample was too close to call. Use your time to sample mo
 
 test "a mild bias passes as good coverage, but she's warned of it if it misleads her" {
   // Both yards can wait. She finds 8.0 aphids a leaf in the first, and 12.0 in the second.
-  (in_the_west, expected) = each(
-    (u16(20), too_close),
-    (u16(30), "Your sample misled you. That's bad luck, unless you favored some plants."),
-  )
+  (in_the_west, expected) = each((u16(20), too_close), (u16(30), misled))
   var state = app_in(Yard.filled_by(leaf => Insects {
     aphids: if leaf.plant.place < 6 { in_the_west } else { 0 },
     ladybugs: 0,
