@@ -24,7 +24,10 @@ Coverage is judged by where your leaves were: two plants or more in each of the 
 with more than twice as many leaves as another, and at most half from beside the fence. That can't
 tell why you chose them. So a mild bias still passes, such as turning one more leaf wherever the first
 is bad, and a few sound walks fail, such as one that happens to take five leaves from one block and
-two from another.
+two from another. Plants bunched where blocks meet can pass for good coverage too.
+
+Aphids are thicker away from the fence, so even the standard patterns that cover the yard are biased.
+On average, "Two rows" counts about a fifth too many aphids, and "Zigzag (W)" about a tenth.
 
 ## Running it
 It needs a terminal of at least 80 by 24.
@@ -136,6 +139,7 @@ your visit early.
 - That the first four exercises keep the yards, patterns and reliability that they had before.
 - That the true map shows the blocks' borders, as double lines that hide no plant and no route.
 - The patterns' routes, and that you can copy each by hand and get its row of the table.
+- How far "Two rows" and "Zigzag (W)" overcount, on average.
 - That keys do the same however quickly you type them.
 - Taking over the terminal, and putting it back.
 

@@ -1,5 +1,6 @@
 import ./coverage
 import ./exercise { Exercise }
+import ./plain
 
 test "a straight line ends where it should, with no step to spare" (from: Plant, to: Plant) {
   var reached = from
@@ -45,4 +46,20 @@ test "in a close call, the two rows turn 83 leaves and the zigzag 77" {
   (pattern, leaves) = each((Pattern.two_rows, 83), (Pattern.zigzag, 77))
   chosen = Exercise.close_call
   expect pattern.walk(chosen.grow(0), chosen.allowance).samples.size == leaves
+}
+
+// The pattern's average over these yards, as a percentage of their true average.
+fn percent_counted(pattern: Pattern, chosen: Exercise, yards: [Yard]) -> Int {
+  leaves = pattern.walk(yards[0], chosen.allowance).sampled_leaves()
+  found = yards.sum(grown => plain.count(grown, leaves).aphids)
+  truth = yards.sum(grown => plain.count_all(grown).aphids)
+  100 * found * 768 / (truth * leaves.size)
+}
+
+test "the fence has too few aphids, the two rows about a fifth too many, and the zigzag a tenth" {
+  chosen = each(Exercise.all)
+  yards = List.filled_by(1000, number => chosen.grow(number))
+  expect percent_counted(:fence_line, chosen, yards) < 80
+  expect 115 <= percent_counted(:two_rows, chosen, yards) < 125
+  expect 105 <= percent_counted(:zigzag, chosen, yards) < 115
 }
