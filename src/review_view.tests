@@ -194,7 +194,9 @@ test "a scout who lingers at the worst plants isn't told that her sample was fai
     == "Your sample didn't stand for the yard. Spread it evenly through every block."
 }
 
+const well_done = "That's good scouting: you covered the yard, and followed your sample."
 const misled = "Your sample misled you. That can be chance, or where you chose to sample."
+const ran_short = "Your time ran short, and your sample was still too close to call."
 const too_close = "Your sample was too close to call. Use your time to sample more plants."
 
 test "a mild bias passes as good coverage, but she's warned of it if it misleads her" {
@@ -310,4 +312,22 @@ test "plants bunched where blocks meet pass for good coverage, but aren't called
   expect lines[6].starts_with("Coverage: good") and lines[7].starts_with("Timing: good")
   expect row_of(lines, "Your walk").ends_with(" 69 of 100")
   expect lesson_in(lines) == misled
+}
+
+test "wasting her time doesn't excuse a sample that was too close to call" {
+  (second_looks, key, timing_found, expected): (Int, Str, Str, Str) = each(
+    (27, "t", "Timing: early You hadn't seen enough, and stopped with 3:00 left.", too_close),
+    (28, "t", "Timing: ran out", ran_short),
+    (28, "w", "Timing: ran out", "You were right, though your sample pointed the other way."),
+  )
+  lines = findings_in(56, lap + "1".repeat(second_looks), key)
+  expect lines[7].starts_with(timing_found)
+  expect lesson_in(lines) == expected
+}
+
+test "a right answer is good scouting, even if her time ran out" {
+  lines = findings_in(25, lap, "w", :rain_coming)
+  expect lines[1].starts_with("Answer: right") and lines[6].starts_with("Coverage: good")
+  expect lines[7].starts_with("Timing: ran out")
+  expect lesson_in(lines) == well_done
 }
