@@ -1,4 +1,5 @@
 // What the review tells her to learn from her visit.
+import ./standing
 import ./threshold { Decision, Threshold }
 import ./verdict { Verdict, judge }
 import ./visit { Visit }
@@ -46,6 +47,15 @@ pub fn of(judged: Verdict) -> Lesson {
 pub proof fn advice_can_be_followed(ended: Visit, threshold: Threshold, decision: Decision) {
   claim if judge(ended, threshold, decision) returns judged and of(judged) == :too_close {
     judged.standing is :aphids_close | :ladybugs_close and ended.time_left >= 3m
+  }
+}
+
+// However she spends her time, she's never excused unless she has seen enough, or once had.
+pub proof fn excuse_is_earned(ended: Visit, threshold: Threshold, decision: Decision) {
+  claim if judge(ended, threshold, decision) returns judged and of(judged) == :misled {
+    judged.standing == :enough or any leaves in 1..=ended.samples.size {
+      standing.of(ended.samples[..leaves], threshold) == :enough
+    }
   }
 }
 
