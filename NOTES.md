@@ -62,12 +62,14 @@
 - The three minutes run from the leaf with which she had first seen enough, even if a later leaf undoes
   that, since she could have stopped there. The owner has settled this.
 - If she's early, she's told that her sample was too close to call, in place of "That's good scouting"
-  or "Your sample misled you". Timing changes no other lesson.
+  or "Your sample misled you".
+- If her timing is "ran out", she's told that her time ran short and her sample was still too close to
+  call, in place of "Your sample misled you". Timing changes no other lesson.
 - "Close call" has 25 minutes and a threshold of 8, and its yards are about 5% to 35% under or over
   that. The others' are about a fifth or more away from theirs, so a fair sample is usually right.
-- If she covers the yard and follows a sample that misleads her, the answer is still wrong. If she
-  wasn't early, the review says that it can be chance, or where she chose to sample. It never calls a
-  sample fair or unlucky.
+- If she covers the yard and follows a sample that misleads her, the answer is still wrong. If her
+  timing is good or late, the review says that it can be chance, or where she chose to sample. It never
+  calls a sample fair or unlucky.
 - In "First walk", the plants by the gate are always made unlike the rest of the yard. In the other
   exercises they are in 40% of yards, and with those that differ by chance, the gate may mislead in
   about 60% to 75%.

@@ -10,6 +10,7 @@ pub table Lesson | message: Str {
   right_anyway   | "You were right, though your sample pointed the other way."
   misled         | "Your sample misled you. That can be chance, or where you chose to sample."
   too_close      | "Your sample was too close to call. Use your time to sample more plants."
+  ran_short      | "Your time ran short, and your sample was still too close to call."
   lucky          | "You were right, but don't count on it. Spread your sample evenly next time."
   poor_sample    | "Your sample didn't stand for the yard. Spread it evenly through every block."
   misread        | "Your own sample pointed to the right answer. Check it against the threshold."
@@ -19,14 +20,15 @@ pub table Lesson | message: Str {
 pub fn of(judged: Verdict) -> Lesson {
   spec has_covered = judged.found.coverage.is_good()
   spec has_followed_sample = judged.found.suggested == judged.decision
-  spec is_early = judged.timing is :early(_)
 
-  // She's praised, or excused, just when she covered the yard, followed her sample and wasn't
-  // early.
-  spec is_blameless = has_covered and has_followed_sample and not is_early
-  claim (result == :well_done) == (is_blameless and judged.is_right())
-  claim (result == :misled) == (is_blameless and not judged.is_right())
-  claim (result == :too_close) == (has_covered and has_followed_sample and is_early)
+  // If she covered the yard and followed her sample, her lesson goes by her answer and her timing.
+  spec is_sound = has_covered and has_followed_sample
+  spec is_led_right = is_sound and judged.is_right()
+  spec is_led_wrong = is_sound and not judged.is_right()
+  claim (result == :too_close) == (is_sound and judged.timing is :early(_))
+  claim (result == :well_done) == (is_led_right and judged.timing is not :early(_))
+  claim (result == :misled) == (is_led_wrong and judged.timing is :good(_) | :late(_, _))
+  claim (result == :ran_short) == (is_led_wrong and judged.timing is :ran_out)
 
   // No lesson contradicts the findings on her answer, her coverage or her sample.
   claim result == :too_close or (result is :well_done | :right_anyway | :lucky) == judged.is_right()
@@ -40,13 +42,24 @@ pub fn of(judged: Verdict) -> Lesson {
   suggested = judged.found.suggested
   usual =
     choose(is_covered, judged.is_right(), suggested == judged.needed, suggested == judged.decision)
-  if judged.timing is :early(_) and usual is :well_done | :misled { :too_close } else { usual }
+  match (judged.timing, usual) {
+    (:early(_), :well_done | :misled) => :too_close
+    (:ran_out, :misled) => :ran_short
+    else => usual
+  }
 }
 
 // Nobody is told to sample more unless her sample was too close to call, and she had time to.
 pub proof fn advice_can_be_followed(ended: Visit, threshold: Threshold, decision: Decision) {
   claim if judge(ended, threshold, decision) returns judged and of(judged) == :too_close {
     judged.standing is :aphids_close | :ladybugs_close and ended.time_left >= 3m
+  }
+}
+
+// Nobody is told that her time ran short on a close sample unless both are true.
+pub proof fn time_was_short(ended: Visit, threshold: Threshold, decision: Decision) {
+  claim if judge(ended, threshold, decision) returns judged and of(judged) == :ran_short {
+    judged.standing is :aphids_close | :ladybugs_close and ended.time_left < 3m
   }
 }
 

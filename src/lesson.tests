@@ -45,17 +45,25 @@ test "a biased sample is never called fair, and she's warned of the habit if it 
   // She stops with over three minutes left, or idles until she can't be early.
   stops_at_once = each(true, false)
   while not stops_at_once and ended.has_time_for_leaf() { _ = ended.turn_leaf(1) }
-  standing =
-    plain.standing(chosen.grow(yard_number), ended.sampled_leaves(), chosen.aphids_per_leaf)
-  is_early = stops_at_once and standing != "Enough to decide"
+  hidden = chosen.grow(yard_number)
+  leaves = ended.sampled_leaves()
+  standings = List.filled_by(
+    leaves.size,
+    at => plain.standing(hidden, leaves[..at + 1], chosen.aphids_per_leaf),
+  )
+  is_early = stops_at_once and standings.last() != "Enough to decide"
+
+  // After all that idling, she's late if she had ever seen enough.
+  has_run_out = not stops_at_once and not standings.has("Enough to decide")
 
   for decision in Decision.all {
     judged = judge(ended, chosen.threshold(), decision)
     message = of(judged).message
     expect not message.contains("fair")
     if judged.found.coverage.is_good() and judged.found.suggested == decision {
-      expect message.contains("where you chose to sample") == not (judged.is_right() or is_early)
-      expect message.contains("too close to call") == is_early
+      is_close = is_early or (has_run_out and not judged.is_right())
+      expect message.contains("where you chose to sample") == not (judged.is_right() or is_close)
+      expect message.contains("too close to call") == is_close
     }
   }
 }

@@ -272,7 +272,7 @@ test "one plant's leaves have all three faults, which fit on the screen, and no 
   expect coverage_in(findings_in(5, "", "w")) == [too_few]
 }
 
-test "if she's early she's neither praised nor excused, and timing changes no other lesson" {
+test "timing can cost her the praise or the excuse, and changes no other lesson" {
   (yard_number, more, key, answer_found, timing_found, expected): (u32, Text, Str, Str, Str, Str) =
     each(
       (56, "", "t", "wrong", "early", too_close),
@@ -281,7 +281,7 @@ test "if she's early she's neither praised nor excused, and timing changes no ot
       (0, "1".repeat(12), "w", "right", "good", "That's good scouting"),
       (0, "1".repeat(12) + "l", "w", "right", "late", "That's good scouting"),
       (5, "1".repeat(28), "t", "right", "ran out", "That's good scouting"),
-      (56, "1".repeat(28), "t", "wrong", "ran out", "Your sample misled you"),
+      (56, "1".repeat(28), "t", "wrong", "ran out", ran_short),
       (56, "", "w", "right", "early", "You were right, though"),
       (56, "", "r", "wrong", "early", "Your sample pointed the wrong way"),
       (5, "", "w", "wrong", "early", "Your own sample pointed to the right answer"),
