@@ -195,6 +195,7 @@ test "a scout who lingers at the worst plants isn't told that her sample was fai
 }
 
 const well_done = "That's good scouting: you covered the yard, and followed your sample."
+const too_long = "You were right, but you went on too long. Stop once you've seen enough."
 const misled = "Your sample misled you. That can be chance, or where you chose to sample."
 const ran_short = "Your time ran short, and your sample was still too close to call."
 const too_close = "Your sample was too close to call. Use your time to sample more plants."
@@ -330,4 +331,22 @@ test "a right answer is good scouting, even if her time ran out" {
   expect lines[1].starts_with("Answer: right") and lines[6].starts_with("Coverage: good")
   expect lines[7].starts_with("Timing: ran out")
   expect lesson_in(lines) == well_done
+}
+
+test "a late scout is told that she went on too long, in place of praise" {
+  late = "Timing: late You had seen enough at leaf 16, and went on for"
+  (second_looks, key, timing_found, expected): (Int, Str, Text, Str) = each(
+    (12, "w", "Timing: good You had seen enough, and stopped with 6:45 left.", well_done),
+    (13, "w", "{late} 3:15.", too_long),
+    (39, "w", "{late} 9:45.", too_long),
+    (
+      13,
+      "t",
+      "{late} 3:15.",
+      "Your own sample pointed to the right answer. Check it against the threshold.",
+    ),
+  )
+  lines = findings_in(0, lap + "1".repeat(second_looks), key)
+  expect lines[7] == timing_found
+  expect lesson_in(lines) == expected
 }
