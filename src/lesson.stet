@@ -38,6 +38,9 @@ pub fn of(judged: Verdict) -> Lesson {
     judged.found.suggested != judged.needed
   }
 
+  // Whichever lesson has these words, she never reads them if she was early or late.
+  claim if result.message.contains("good scouting") { judged.timing is :good(_) | :ran_out }
+
   is_covered = judged.found.coverage.is_good()
   suggested = judged.found.suggested
   usual =

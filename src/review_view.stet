@@ -24,8 +24,9 @@ pub fn show(edit shown: Review) {
   claim before heat.show_legend(_, stated) { stated == hers }
   claim before heat.of(_, _, used) { used == hers }
 
-  // The finding on timing is given what was judged.
+  // The lesson and the finding on timing are both given what was judged.
   spec judged = (old shown).verdict
+  claim before lesson.of(taught) { taught == judged }
   claim before stopping(stopped, measured, reached) {
     stopped == judged.timing and measured == judged.margin and reached == judged.standing
   }
