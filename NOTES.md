@@ -22,6 +22,8 @@
 11. My timing is the same whatever I answer, and whatever is on the leaves that I didn't turn.
 12. My margin never widens, and only a plant that I haven't sampled can narrow it.
 13. If I take a step and then take it back, my visit and its review are just as if I had never taken it.
+14. My lesson never contradicts the findings above it: I'm never told "That's good scouting" if I was
+    early or late.
 
 ## Other rules
 - A yard has 8 rows of 24 plants, with 4 leaves in reach on each. The gate is at the southwest corner.
@@ -63,6 +65,7 @@
   that, since she could have stopped there. The owner has settled this.
 - If she's early, she's told that her sample was too close to call, in place of "That's good scouting"
   or "Your sample misled you".
+- If she's late, she's told that she went on too long, in place of "That's good scouting".
 - If her timing is "ran out", she's told that her time ran short and her sample was still too close to
   call, in place of "Your sample misled you". Timing changes no other lesson.
 - "Close call" has 25 minutes and a threshold of 8, and its yards are about 5% to 35% under or over

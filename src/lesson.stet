@@ -7,6 +7,7 @@ import ./visit { Visit }
 // A sample with good coverage can still be biased, so no message calls one fair or unlucky.
 pub table Lesson | message: Str {
   well_done      | "That's good scouting: you covered the yard, and followed your sample."
+  too_long       | "You were right, but you went on too long. Stop once you've seen enough."
   right_anyway   | "You were right, though your sample pointed the other way."
   misled         | "Your sample misled you. That can be chance, or where you chose to sample."
   too_close      | "Your sample was too close to call. Use your time to sample more plants."
@@ -26,12 +27,14 @@ pub fn of(judged: Verdict) -> Lesson {
   spec is_led_right = is_sound and judged.is_right()
   spec is_led_wrong = is_sound and not judged.is_right()
   claim (result == :too_close) == (is_sound and judged.timing is :early(_))
-  claim (result == :well_done) == (is_led_right and judged.timing is not :early(_))
+  claim (result == :well_done) == (is_led_right and judged.timing is :good(_) | :ran_out)
+  claim (result == :too_long) == (is_led_right and judged.timing is :late(_, _))
   claim (result == :misled) == (is_led_wrong and judged.timing is :good(_) | :late(_, _))
   claim (result == :ran_short) == (is_led_wrong and judged.timing is :ran_out)
 
   // No lesson contradicts the findings on her answer, her coverage or her sample.
-  claim result == :too_close or (result is :well_done | :right_anyway | :lucky) == judged.is_right()
+  claim result == :too_close
+    or (result is :well_done | :too_long | :right_anyway | :lucky) == judged.is_right()
   claim if result is :lucky | :poor_sample { not has_covered }
   claim if result == :misread { judged.found.suggested == judged.needed }
   claim if result is :right_anyway | :poor_sample | :both_wrong {
@@ -47,6 +50,7 @@ pub fn of(judged: Verdict) -> Lesson {
     choose(is_covered, judged.is_right(), suggested == judged.needed, suggested == judged.decision)
   match (judged.timing, usual) {
     (:early(_), :well_done | :misled) => :too_close
+    (:late(_, _), :well_done) => :too_long
     (:ran_out, :misled) => :ran_short
     else => usual
   }

@@ -280,7 +280,7 @@ test "timing can cost her the praise or the excuse, and changes no other lesson"
       (5, "", "t", "right", "early", too_close),
       (56, "kl1lll1lll1lll1lll1lll1", "w", "right", "good", "That's good scouting"),
       (0, "1".repeat(12), "w", "right", "good", "That's good scouting"),
-      (0, "1".repeat(12) + "l", "w", "right", "late", "That's good scouting"),
+      (0, "1".repeat(12) + "l", "w", "right", "late", too_long),
       (5, "1".repeat(28), "t", "right", "ran out", "That's good scouting"),
       (56, "1".repeat(28), "t", "wrong", "ran out", ran_short),
       (56, "", "w", "right", "early", "You were right, though"),
