@@ -1,4 +1,5 @@
 import ./app { App }
+import ./exercise { Exercise }
 import ./layout { Leaf }
 import ./screens { app_in, down, draw, enter, escape, lap, left, press, right, started, up }
 import ./tally { Insects }
@@ -90,6 +91,7 @@ test "the yard lists all of its keys" {
 
 const took_back = "You took back a step."
 const no_step = "There's no step to take back."
+const step_kept = "You can't take back a step that led to a sample."
 const times_up = "Time's up. Press Enter to recommend."
 
 fn expect_at(screen: Str, plant: Str, time_left: Str, notice: Str) {
@@ -144,6 +146,17 @@ test "u stops at her latest sample, even on a plant that she had passed before" 
   screen = press(edit state, each("u", "kuu"))
   expect_at(screen, "Row 8, plant 2", time_left, no_step)
   expect screen.lines()[14..19] == sampled.lines()[14..19]
+}
+
+test "u says that her steps led to a sample, unless she has none or her time is up" {
+  (chosen, walk, plant, time_left, notice): (Exercise, Text, Str, Str, Str) = each(
+    (:first_walk, "1lll1", "Row 8, plant 4", "17:15", step_kept),
+    (:first_walk, "lh1", "Row 8, plant 1", "17:35", step_kept),
+    (:first_walk, "1", "Row 8, plant 1", "17:45", no_step),
+    (:rain_coming, "l" + "1".repeat(39), "Row 8, plant 2", "0:10", times_up),
+  )
+  var state = started(5, chosen)
+  expect_at(press(edit state, walk + "u"), plant, time_left, notice)
 }
 
 test "she can take back a step after a second look, whose time stays spent" {
