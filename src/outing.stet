@@ -30,6 +30,8 @@ pub type Outing {
   claim @visit.allowance == @exercise.allowance
   // The leaf in her hand is one that she has turned, with the insects that she wrote down.
   claim if @notice is :turned(sample) | :turned_again(sample) { @visit.samples.has(sample) }
+  // She's never told that there's no step while her route has one.
+  claim if @notice is :no_step_left { @visit.route.size == 1 }
 
 pub fn Outing.new(chosen: Exercise, yard_number: YardNumber, take hidden: Yard) -> Outing {
   Outing { exercise: chosen, yard_number, visit: Visit.new(hidden, chosen.allowance) }
