@@ -1,10 +1,7 @@
 # Notes
 
 ## Open questions about the spec
-- Should u take back a step after which she has sampled a new leaf? For now it doesn't. If she kept the
-  leaf, she'd have reached it for less than the patterns pay (rule 7). If she lost it, her margin could
-  widen (rule 12), and she'd still know what was on it. Neither is as if she had never taken the step.
-  She's told "There's no step to take back.", though her route shows. Should that have its own words?
+None.
 
 ## Rules that must always hold
 1. A leaf has the same insects on it every time I look, for the whole visit.
@@ -33,9 +30,12 @@
   u costs no time, and works after "Time's up". A move that was refused isn't a step.
 - She can take back steps as far as the plant where she last sampled a new leaf, or the gate if she has
   none. A leaf that was refused doesn't stop her, and nor does a second look, whose 15 seconds stay spent.
+  The owner has settled both that a new leaf stops her and that a second look doesn't.
+- If u takes nothing back, she's told "You can't take back a step that led to a sample." if her route has
+  steps, and "There's no step to take back." if it has none.
 - u puts down the leaf in her hand, as a move does, even if there's no step to take back.
 - "Time's up" is shown in place of any other notice, for as long as there's no time for another leaf.
-  Nothing is recommended for her.
+  Nothing is recommended for her. The owner has settled that it keeps its words, with no mention of u.
 - Wait is right under the threshold. At or over it, Return is right with enough ladybugs, and Treat
   without. Return never means "I'm not sure".
 - A count that's exactly on the threshold has reached it. One ladybug per 20 aphids is enough.

@@ -13,6 +13,7 @@ pub type Notice =
   | walked
   | took_back_step
   | no_step_left
+  | step_kept
   | turned(Sample)
   | turned_again(Sample)
   | no_leaf_left
@@ -83,15 +84,22 @@ pub fn Outing.walk(edit self, direction: Direction) {
 pub fn Outing.take_back_step(edit self) {
   claim @continues(old self)
 
-  // She takes back exactly one step if she can, and is told whether she did.
+  // She takes back exactly one step if she can, and is told that she did, or why not.
   spec earlier = (old self).visit
   claim if earlier.route.size - 1 > earlier.kept_steps {
     @visit.is_one_step_before(earlier) and @notice is :took_back_step
   } else {
-    identical(@visit, earlier) and @notice is :no_step_left
+    identical(@visit, earlier)
+      and if earlier.kept_steps > 0 { @notice is :step_kept } else { @notice is :no_step_left }
   }
 
-  @notice = if @visit.take_back_step() { :took_back_step } else { :no_step_left }
+  @notice = if @visit.take_back_step() {
+    :took_back_step
+  } else if @visit.route.size > 1 {
+    :step_kept
+  } else {
+    :no_step_left
+  }
 }
 
 pub fn Outing.turn_leaf(edit self, number: LeafNumber) {

@@ -113,6 +113,7 @@ pub data Scout {
   looks: List<(Int, Int)> = [],
   // The rows, places and seconds of each step since her last new leaf.
   recent_steps: List<(Int, Int, Int)> = [],
+  steps_on_route: Int = 0,
 }
 
 pub fn Scout.leaf(self, number: Int) -> Leaf {
@@ -129,6 +130,7 @@ pub fn Scout.press(edit self, key: Char) {
       @row -= rows
       @place -= places
       @seconds += seconds
+      @steps_on_route -= 1
     }
     ' ' => if [1, 2, 3, 4].first_where(number => not @turned.has(@leaf(number))) is some(number) {
       @turn(number)
@@ -138,12 +140,22 @@ pub fn Scout.press(edit self, key: Char) {
   }
 }
 
+pub fn Scout.notice_after_u(self) -> Text {
+  var after = copy self
+  after.press('u')
+  if after.seconds < 15 { return "Time's up. Press Enter to recommend." }
+  if after.steps_on_route < @steps_on_route { return "You took back a step." }
+  if @steps_on_route == 0 { return "There's no step to take back." }
+  "You can't take back a step that led to a sample."
+}
+
 fn Scout.step(edit self, rows: Int, places: Int, seconds: Int) {
   if 0 <= @row + rows < 8 and 0 <= @place + places < 24 and seconds <= @seconds {
     @row += rows
     @place += places
     @seconds -= seconds
     @recent_steps.push((rows, places, seconds))
+    @steps_on_route += 1
   }
 }
 

@@ -75,6 +75,9 @@ fn play(chosen: Exercise, yard_number: u32, runs: [Text], key: Str, said: Str) -
     expect_panel(screen, scout, yard, terms.aphids)
     expect_map(screen, scout, yard, terms.aphids)
 
+    var undoing = copy state
+    expect press(edit undoing, "u").lines()[19] == scout.notice_after_u()
+
     var found: List<Text> = [
       "You found {plain.count(yard, scout.turned).summary()}.",
       plain.margin(scout.turned, terms.aphids),

@@ -200,6 +200,7 @@ fn notice_line(notice: Notice) {
     :walked => ui.label("")
     :took_back_step => ui.label("You took back a step.")
     :no_step_left => ui.label("There's no step to take back.")
+    :step_kept => ui.label("You can't take back a step that led to a sample.")
     :turned(sample) => ui.label("Leaf {sample.leaf.number} has {wording.insects(sample.insects)}.")
     :turned_again(_) => ui.label("You've checked this leaf before. It still counts as one sample.")
     :no_leaf_left => ui.label("You've turned every leaf that you can reach on this plant.")

@@ -144,7 +144,7 @@ test "u stops at her latest sample, even on a plant that she had passed before" 
   (walk, time_left) = each(("l1", "17:40"), ("lhl ", "17:30"), ("l1lh2", "17:15"))
   sampled = press(edit state, walk)
   screen = press(edit state, each("u", "kuu"))
-  expect_at(screen, "Row 8, plant 2", time_left, no_step)
+  expect_at(screen, "Row 8, plant 2", time_left, step_kept)
   expect screen.lines()[14..19] == sampled.lines()[14..19]
 }
 
