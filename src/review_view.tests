@@ -350,3 +350,21 @@ test "a late scout is told that she went on too long, in place of praise" {
   expect lines[7] == timing_found
   expect lesson_in(lines) == expected
 }
+
+test "with no leaf, her answer is called a guess, whether it's right or wrong" {
+  guessed = "You turned no leaf, so your answer was a guess. Sample the yard next time."
+  (walk, key, answer_found, expected) = each(
+    ("", "w", "Answer: wrong", guessed),
+    ("", "r", "Answer: right", guessed),
+    ("ll", "t", "Answer: wrong", guessed),
+    (
+      "1",
+      "w",
+      "Answer: wrong",
+      "Your sample didn't stand for the yard. Spread it evenly through every block.",
+    ),
+  )
+  lines = findings_in(7, walk, key)
+  expect lines[1].starts_with(answer_found)
+  expect lesson_in(lines) == expected
+}

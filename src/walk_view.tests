@@ -37,6 +37,16 @@ test "the notebook averages the leaves, and a second look doesn't change it" {
   expect press(edit state, right).contains("│ #─@ ♣")
 }
 
+test "the notebook counts neither insect until her first leaf" {
+  (keys, notebook) = each(
+    ("", ["Notebook: 0 leaves", "- aphids a leaf", "- ladybugs"]),
+    ("1", ["Notebook: 1 leaf", "4.0 aphids a leaf", "no ladybugs"]),
+  )
+  var state = started(7)
+  screen = press(edit state, keys)
+  for at, entry in notebook { expect screen.lines()[14 + at].ends_with(" {entry}") }
+}
+
 test "Space turns each leaf once, and then spends no more time" {
   var state = app_in(Yard.filled_by(by_leaf_number))
   screen = press(edit state, "      ")
