@@ -79,6 +79,14 @@ pub proof fn excuse_is_earned(ended: Visit, threshold: Threshold, decision: Deci
   }
 }
 
+// She's told that she turned no leaf just when that's so, and then no lesson speaks of her sample.
+pub proof fn no_sample_is_invented(ended: Visit, threshold: Threshold, decision: Decision) {
+  claim if judge(ended, threshold, decision) returns judged and of(judged) returns taught {
+    taught.message.contains("You turned no leaf") == ended.samples.is_empty()
+      and if ended.samples.is_empty() { not taught.message.contains("sample") }
+  }
+}
+
 table choose(is_covered: Bool, is_right: Bool, is_sample_right: Bool, is_followed: Bool) -> Lesson {
   true  | true  | true  | _     => :well_done
   true  | true  | false | _     => :right_anyway

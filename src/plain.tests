@@ -51,6 +51,7 @@ pub fn is_covered(leaves: [Leaf]) -> Bool {
 }
 
 pub fn Count.ladybug_share(self) -> Text {
+  if @leaves == 0 { return "- ladybugs" }
   if @ladybugs == 0 { return "no ladybugs" }
   if @aphids == 0 { return "ladybugs, and no aphids" }
   share = (@aphids + @ladybugs - 1) / @ladybugs

@@ -122,6 +122,24 @@ test "in every exercise she can cover the yard, spend her last second and still 
   expect scout.seconds == 0 and plain.is_covered(scout.turned)
 }
 
+test "until she turns a leaf, no screen says what she found" (
+  chosen: Exercise,
+  yard_number: u32,
+  choices: List<u8>,
+  answer: u8,
+) {
+  var state = started(yard_number, chosen)
+  walk = choices.first_items(20).map(choice => ["h", "j", "k", "l", "u"][choice % 5]).join("")
+  notebook = plain_lines(press(edit state, walk))
+  expect notebook[15].ends_with(" - aphids a leaf") and notebook[16].ends_with(" - ladybugs")
+  expect box_lines(press(edit state, enter))[0] == "You found nothing, since no leaf was turned."
+
+  findings = plain_lines(press(edit state, answers[answer % 3].0))
+  expect findings[4] == "You found: nothing, since no leaf was turned"
+  true_map = plain_lines(press(edit state, "\t"))
+  expect true_map[9].ends_with(" - aphids a leaf") and true_map[10].ends_with(" - ladybugs")
+}
+
 // Up to three moves from where she stands, and then a u for each one that wasn't refused.
 fn slip(edit rng: random.Rng, take scout: Scout) -> Text {
   var moves = "", steps = 0
