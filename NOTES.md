@@ -20,7 +20,7 @@ None.
 12. My margin never widens, and only a plant that I haven't sampled can narrow it.
 13. If I take a step and then take it back, my visit and its review are just as if I had never taken it.
 14. My lesson never contradicts the findings above it: I'm never told "That's good scouting" if I was
-    early or late.
+    early or late, and never told about my sample if I have none.
 
 ## Other rules
 - A yard has 8 rows of 24 plants, with 4 leaves in reach on each. The gate is at the southwest corner.
@@ -48,6 +48,8 @@ None.
 - The finding on uneven leaves names the block that gave most, and then the one that gave fewest, even
   if that's 0. Ties go to the earlier letter. It isn't shown if she turned no leaf.
 - She may recommend without turning a leaf. Her answer is judged as usual, and her coverage is poor.
+  Whatever she answered, her lesson is that it was a guess.
+- With no leaf, her notebook and her counts beside the true map say "- aphids a leaf" and "- ladybugs".
 - Her margin is the aphid threshold over the square root of the number of different plants that she has
   sampled, rounded up to a tenth. The notebook, the box and the review's findings give it.
 - Her standing is the first that applies, by the rounded numbers that she sees: "Not covered yet" with

@@ -16,6 +16,7 @@ pub table Lesson | message: Str {
   poor_sample    | "Your sample didn't stand for the yard. Spread it evenly through every block."
   misread        | "Your own sample pointed to the right answer. Check it against the threshold."
   both_wrong     | "Your sample pointed the wrong way, and your answer didn't follow it either."
+  guessed        | "You turned no leaf, so your answer was a guess. Sample the yard next time."
 }
 
 pub fn of(judged: Verdict) -> Lesson {
@@ -33,7 +34,7 @@ pub fn of(judged: Verdict) -> Lesson {
   claim (result == :ran_short) == (is_led_wrong and judged.timing is :ran_out)
 
   // No lesson contradicts the findings on her answer, her coverage or her sample.
-  claim result == :too_close
+  claim result is :too_close | :guessed
     or (result is :well_done | :too_long | :right_anyway | :lucky) == judged.is_right()
   claim if result is :lucky | :poor_sample { not has_covered }
   claim if result == :misread { judged.found.suggested == judged.needed }
@@ -44,8 +45,13 @@ pub fn of(judged: Verdict) -> Lesson {
   // Whichever lesson has these words, she never reads them if she was early or late.
   claim if result.message.contains("good scouting") { judged.timing is :good(_) | :ran_out }
 
+  // She's told that she guessed just when she has no sample, and then no lesson speaks of one.
+  spec has_no_sample = judged.found.suggested is none
+  claim (result == :guessed) == has_no_sample
+  claim if has_no_sample { not result.message.contains("sample") }
+
+  suggested = judged.found.suggested else return :guessed
   is_covered = judged.found.coverage.is_good()
-  suggested = judged.found.suggested
   usual =
     choose(is_covered, judged.is_right(), suggested == judged.needed, suggested == judged.decision)
   match (judged.timing, usual) {
@@ -76,14 +82,6 @@ pub proof fn excuse_is_earned(ended: Visit, threshold: Threshold, decision: Deci
     judged.standing == :enough or any leaves in 1..=ended.samples.size {
       standing.of(ended.samples[..leaves], threshold) == :enough
     }
-  }
-}
-
-// She's told that she turned no leaf just when that's so, and then no lesson speaks of her sample.
-pub proof fn no_sample_is_invented(ended: Visit, threshold: Threshold, decision: Decision) {
-  claim if judge(ended, threshold, decision) returns judged and of(judged) returns taught {
-    taught.message.contains("You turned no leaf") == ended.samples.is_empty()
-      and if ended.samples.is_empty() { not taught.message.contains("sample") }
   }
 }
 

@@ -24,6 +24,9 @@ pub fn judge(ended: Visit, threshold: Threshold, decision: Decision) -> Verdict 
   claim result.decision == decision
   claim threshold.decide(result.truth) == result.needed
 
+  // Her sample points to an answer unless she turned no leaf.
+  claim (result.found.suggested is none) == ended.samples.is_empty()
+
   // Her sample has no say in whether she's right.
   claim result.is_right() == (threshold.decide(ended.true_yard().truth()) == decision)
 

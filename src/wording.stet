@@ -30,6 +30,7 @@ pub fn margin_line(measured: Margin?) -> Text {
 }
 
 pub fn ladybug_share(counted: Tally) -> Text {
+  if counted.leaves == 0 { return "- ladybugs" }
   share = counted.aphids_per_ladybug() else return "no ladybugs"
   if share == 0 { return "ladybugs, and no aphids" }
   "1 ladybug per {share.with_noun("aphid", "aphids")}"
