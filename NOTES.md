@@ -1,7 +1,13 @@
 # Notes
 
 ## Open questions about the spec
-None.
+- Should wasting time still earn a kinder lesson in these two cases? For now it does, as the owner asked
+  for every other lesson to stay. In each, she'd be told that her sample was too close to call if she
+  hadn't idled. "The lap" is `kkl1lll1lll1lll1lll1lll1lll1lll1kkk1hhh1hhh1hhh1hhh1hhh1hhh1hhh1`.
+  - She runs out, and is right. In "First walk" with `--yard 5`, the lap, 1 another 28 times, Enter and
+    t give "That's good scouting".
+  - A leaf undoes her having seen enough, and she idles until she's late. In "Close call" with
+    `--yard 76`, the lap, 2, 1 another 12 times, Enter and t give "Your sample misled you".
 
 ## Rules that must always hold
 1. A leaf has the same insects on it every time I look, for the whole visit.

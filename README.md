@@ -107,12 +107,23 @@ The review:
 - The standard patterns walk your yard, with your whole allowance. They start at the gate, move a
   plant at a time, sample only where they've stood, and get no step or leaf for less than you do.
   That they follow their routes and use their time is only tested.
-- The review calls it good scouting, or says that your sample misled you, just when you covered the
-  yard, gave the answer that your sample pointed to, and weren't early. That the review works out
-  correctly which answer your sample pointed to is only tested.
-- If you were early, it says to sample more in place of either. It only says that when your sample was
-  too close to call, with three minutes or more left.
 - Looking through the review changes none of its findings.
+
+Your lesson:
+- It never says "That's good scouting" if you were early or late.
+- It calls your answer a guess just when you turned no leaf, and then says nothing of your sample.
+- You get a lesson from the table below just when you covered the yard and gave the answer that your
+  sample pointed to. That the review works out correctly which answer that was is only tested.
+- It only says to sample more when your sample was too close to call, with three minutes or more left.
+  It only says that your time ran short when your sample was too close to call, with less than that.
+- It never says that your sample misled you unless you had seen enough at some point in your visit.
+
+| Your timing | With a right answer | With a wrong answer |
+|-|-|-|
+| Good | Good scouting | Your sample misled you |
+| Late | You went on too long | Your sample misled you |
+| Early | Sample more | Sample more |
+| Ran out | Good scouting | Your time ran short |
 
 The proofs are about calls that return, and don't rule out a panic. Indexes and arithmetic that the
 compiler couldn't prove safe are checked at run time, and so is that a pattern stays inside the fence.
@@ -131,6 +142,7 @@ your visit early.
   in all five exercises are compared with a plain version of the rules, in src/plain.tests.
 - That u takes back a step only in the yard, the words of its notices, and that the map and the
   review's pages show no trace of that step.
+- That no screen gives a count of your insects before your first leaf.
 - That the review gets your answer, route, leaves and clock just as they were when you recommended.
 - Reliability: in how many of 100 other yards a route's leaves point to the right answer.
 - Each exercise's threshold and allowance.

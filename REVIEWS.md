@@ -1,4 +1,5 @@
 # Reviews
+The owner has since decided all eight of the questions below. NOTES.md and README.md give today's rules.
 
 ## 2027-01-08, at d38efee
 **No bug was found.**
