@@ -104,6 +104,7 @@ fn covering_walk() -> Text { "kkl1" + "lll2".repeat(7) + "kkk3" + "hhh4".repeat(
 
 // Lists of generated keys are too short to cover the yard or use up the time, so a seed draws them.
 test "any visit shows what the plain rules say" (chosen: Exercise, yard_number: u32, seed: u32) {
+  set_time_limit(120s)
   var rng = random.new(seed), runs = List<Text>()
   if rng.chance(0.5) { runs.push(covering_walk()) }
   for _ in 0..rng.below(12) {
