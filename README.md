@@ -29,6 +29,10 @@ two from another. Plants bunched where blocks meet can pass for good coverage to
 Aphids are thicker away from the fence, so even the standard patterns that cover the yard are biased.
 On average, "Two rows" counts about a fifth too many aphids, and "Zigzag (W)" about a tenth.
 
+Timing can't tell how you spent your time, so idling can earn a kinder lesson. If your sample is too
+close to call and you stop early, you're told to sample more. If you first run the clock down by checking
+one leaf again and again, the same sample and a right answer can be called good scouting.
+
 ## Running it
 It needs a terminal of at least 80 by 24.
 
@@ -155,4 +159,4 @@ your visit early.
 - That keys do the same however quickly you type them.
 - Taking over the terminal, and putting it back.
 
-NOTES.md has the open questions, and the rules that SPEC.md leaves out.
+NOTES.md has the rules that must always hold, and the finer rules that this page leaves out.
