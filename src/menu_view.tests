@@ -1,4 +1,4 @@
-import ./screens { down, enter, plain_lines, press }
+import ./screens { down, draw, enter, plain_lines, press, started, up }
 import ./terms { terms_of }
 
 test "the chosen exercise's threshold is stated before the walk and during it" {
@@ -31,4 +31,21 @@ test "the menu states the times and the standard for coverage that she'll be hel
   expect lines.join(" ").contains(
     "For good coverage, sample two plants or more per block. No block may give more than twice as many leaves as another. Take at most half from beside the fence."
   )
+}
+
+const first_story = "It's early June, and the grower has seen winged aphids. There's time to spare."
+const last_story = "This yard is near the threshold. Keep going until you've seen enough."
+
+test "Up stops at the first exercise, and Down at the last" {
+  var state = App.new(5)
+  expect plain_lines(press(edit state, up)).has(first_story)
+  expect plain_lines(press(edit state, down.repeat(5))).has(last_story)
+  expect press(edit state, enter).starts_with("Close call, yard 5 ")
+}
+
+test "after a review, the menu still has her exercise chosen, and she can choose another" {
+  var state = started(5, :close_call), fresh = App.new(5)
+  menu = draw(edit state, "{enter}wm")
+  expect menu.text().contains(last_story) and menu.runs() == draw(edit fresh, down.repeat(4)).runs()
+  expect plain_lines(press(edit state, up + enter))[0].starts_with("Rain coming, yard 6 10:00 left")
 }

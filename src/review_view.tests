@@ -368,3 +368,14 @@ test "with no leaf, her answer is called a guess, whether it's right or wrong" {
   expect lines[1].starts_with(answer_found)
   expect lesson_in(lines) == expected
 }
+
+test "idling until she's late earns a kinder lesson, if she had once seen enough" {
+  (second_looks, timing_found, expected) = each(
+    (11, "Timing: early You hadn't seen enough, and stopped with 13:45 left.", too_close),
+    (12, "Timing: late You had seen enough at leaf 16, and went on for 3:15.", misled),
+  )
+  lines = findings_in(76, lap + "2" + "1".repeat(second_looks), "t", :close_call)
+  expect lines[1].starts_with("Answer: wrong") and lines[7] == timing_found
+  expect lines[8].ends_with("Aphids too close to call.")
+  expect lesson_in(lines) == expected
+}

@@ -49,6 +49,14 @@ pub fn press(edit state: App, keys: Str, size: (Int, Int) = (80, 24)) -> Text {
   draw(edit state, keys, size).text()
 }
 
+// Types the keys, and returns whether they end the program.
+pub fn quits(edit state: App, keys: Str, size: (Int, Int) = (80, 24)) -> Bool {
+  var session = ui.Session.new(size)
+  session.send_keys(keys, uses_alt: false)
+  _ = session.render((edit provider) => with ui.View = edit provider { view.show(edit state) })
+  session.has_quit()
+}
+
 // The lines of a screen, with one space between their words.
 pub fn plain_lines(screen: Str) -> List<Text> {
   screen.lines().map(line => line.words().list().join(" "))

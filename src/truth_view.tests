@@ -2,7 +2,7 @@ import ./app { App }
 import ./exercise { Exercise }
 import ./layout { Plant, all_plants }
 import ./plain
-import ./screens { app_in, down, draw, enter, lopsided_walk, plain_lines, press }
+import ./screens { app_in, down, draw, enter, lap, lopsided_walk, plain_lines, press, started }
 import ./tally { Insects }
 import ./terms { terms_of }
 import ./yard { Yard }
@@ -37,6 +37,27 @@ test "Tab goes back to the findings" {
   var state = app_in(divided_yard())
   expect not press(edit state, "{enter}w\t").contains("Answer:")
   expect press(edit state, "\t").contains("Answer:")
+}
+
+fn expect_showing(screen: Str, insects: Str, route: Str) {
+  expect screen.lines()[18].starts_with("{insects} a leaf:") and screen.contains("> {route}")
+}
+
+test "she chooses the route and the insects only on the map, and they last until the next yard" {
+  var state = started(5)
+  findings = press(edit state, "{lap}{enter}t")
+  expect press(edit state, "b{down}") == findings
+  expect_showing(press(edit state, "\t"), "Aphids", "Your walk")
+
+  chosen = press(edit state, "{down.repeat(4)}b")
+  expect_showing(chosen, "Ladybugs", "Two rows")
+  expect chosen.contains("Two rows: 55 leaves") and chosen.contains("15.3 aphids a leaf")
+  expect chosen.contains("1 ladybug per 33 aphids")
+  expect press(edit state, "\t\t") == chosen
+
+  next = press(edit state, "n{enter}w\t")
+  expect next.starts_with("Review of First walk, yard 6")
+  expect_showing(next, "Aphids", "Your walk")
 }
 
 fn mark_at(screen: Str, plant: Plant) -> Text {

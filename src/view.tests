@@ -1,4 +1,4 @@
-import ./screens { draw, enter, escape, lopsided_walk, press }
+import ./screens { draw, enter, escape, lopsided_walk, press, quits }
 
 test "a terminal that's too small says so, and keys spend no time there" {
   var state = App.new(1)
@@ -36,13 +36,6 @@ test "whatever she types, all of the screen fits and she's told how to leave it"
     way_out = if state.is_card_open { "Any key closes" } else { "q quit" }
     expect not frame.text().contains("…") and frame.text().contains(way_out)
   }
-}
-
-fn quits(edit state: App, typed: Str, size: (Int, Int) = (80, 24)) -> Bool {
-  var session = ui.Session.new(size)
-  session.send_keys(typed, uses_alt: false)
-  _ = session.render((edit provider) => with ui.View = edit provider { show(edit state) })
-  session.has_quit()
 }
 
 test "q quits at once from every screen, if she has no time to lose" {

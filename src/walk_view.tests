@@ -1,7 +1,7 @@
 import ./app { App }
 import ./exercise { Exercise }
 import ./layout { Leaf }
-import ./screens { app_in, down, draw, enter, escape, lap, left, press, right, started, up }
+import ./screens { app_in, down, draw, enter, escape, lap, left, press, quits, right, started, up }
 import ./tally { Insects }
 import ./yard { Yard }
 
@@ -54,6 +54,17 @@ test "Space turns each leaf once, and then spends no more time" {
   expect screen.contains("Notebook: 4 leaves")
 }
 
+test "Space turns the leaves in order, and skips one that she has turned" {
+  var state = started(5), screen = press(edit state, "2")
+  for number in [1, 3, 4] {
+    screen = press(edit state, " ")
+    expect screen.lines()[19].starts_with("Leaf {number} has ")
+  }
+
+  expect screen.contains("Notebook: 4 leaves") and screen.contains(" 2.7 aphids a leaf")
+  expect screen.contains("1 ladybug per 11 aphids") and screen.contains("17:00 left")
+}
+
 test "the screen gives away nothing about a leaf that she hasn't turned" (choices: List<u8>) {
   keys =
     choices.first_items(80).map(choice => ["h", "j", "k", "l", " ", "1", "3"][choice % 7]).join("")
@@ -64,6 +75,11 @@ test "the screen gives away nothing about a leaf that she hasn't turned" (choice
   swarming = Insects { aphids: 900, ladybugs: 90 }
   var other = app_in(Yard.filled_by(leaf => walked.visit.seen_on(leaf) else swarming))
   expect draw(edit other, keys).runs() == screen.runs()
+}
+
+// The picture of the leaf, without the map beside it.
+fn picture_in(screen: Str) -> Text {
+  screen.lines()[6..14].flat_map(line => line.char_list()[52..].map(cell => "{cell}")).join("")
 }
 
 test "a leaf looks the same when she comes back to it, and is put down when she walks on" {
@@ -99,6 +115,18 @@ test "the yard lists all of its keys" {
     == "arrows walk  u undo  Space next leaf  1-4 leaf  Enter recommend  ? help  q quit"
 }
 
+const alt_right = "\x1b[1;3C"
+
+test "capitals, other digits and Alt with an arrow do nothing, in the yard or in the box" {
+  (opening, strays): (Str, List<Str>) =
+    each(("", ["L", "K", "U", "Q", "0", "5", alt_right]), (enter, ["T", "W", "R", alt_right]))
+  var state = started(5)
+  before = draw(edit state, opening)
+  for key in strays {
+    expect not quits(edit state, key) and draw(edit state, "").runs() == before.runs()
+  }
+}
+
 const took_back = "You took back a step."
 const no_step = "There's no step to take back."
 const step_kept = "You can't take back a step that led to a sample."
@@ -120,6 +148,16 @@ test "u takes back one step after another, as far as the gate" {
   expect_at(screen, "Row 8, plant 1", "18:00", took_back)
   expect screen.lines()[..19] == arrival.lines()[..19]
   expect_at(press(edit state, "u"), "Row 8, plant 1", "18:00", no_step)
+}
+
+test "u puts down the leaf in her hand, even with no step to take back, and she keeps its count" {
+  var state = started(5)
+  outline = picture_in(press(edit state, ""))
+  in_hand = picture_in(press(edit state, "1"))
+  expect in_hand.count("·") == 2 and in_hand.count("●") == 1
+  screen = press(edit state, "u")
+  expect picture_in(screen) == outline and screen.contains("[1] 2 aphids, 1 ladybug")
+  expect_at(screen, "Row 8, plant 1", "17:45", no_step)
 }
 
 test "a move that was refused isn't a step" {
