@@ -1,6 +1,7 @@
 // What the review tells her to learn from her visit.
 import ./standing
 import ./threshold { Decision, Threshold }
+import ./timing { Timing }
 import ./verdict { Verdict, judge }
 import ./visit { Visit }
 
@@ -17,6 +18,31 @@ pub table Lesson | message: Str {
   misread        | "Your own sample pointed to the right answer. Check it against the threshold."
   both_wrong     | "Your sample pointed the wrong way, and your answer didn't follow it either."
   guessed        | "You turned no leaf, so your answer was a guess. Sample the yard next time."
+}
+
+// The answer that her sample pointed to, and what she did with it.
+type Suggestion = followed | right_but_ignored | wrong_and_ignored | no_sample
+type CoverageFinding = covered | poor
+type AnswerFinding = right | wrong
+
+// Who gets each lesson. The first row that matches wins.
+table choose(
+  suggestion: Suggestion,
+  coverage: CoverageFinding,
+  answer: AnswerFinding,
+  timing: Timing,
+) -> Lesson {
+  :no_sample         | _        | _      | _                       => :guessed
+  :right_but_ignored | _        | _      | _                       => :misread
+  _                  | :poor    | :right | _                       => :lucky
+  _                  | :poor    | :wrong | _                       => :poor_sample
+  :wrong_and_ignored | :covered | :right | _                       => :right_anyway
+  :wrong_and_ignored | :covered | :wrong | _                       => :both_wrong
+  :followed          | :covered | _      | :early(_)               => :too_close
+  :followed          | :covered | :right | :good(_) or :ran_out    => :well_done
+  :followed          | :covered | :right | :late(_, _)             => :too_long
+  :followed          | :covered | :wrong | :good(_) or :late(_, _) => :misled
+  :followed          | :covered | :wrong | :ran_out                => :ran_short
 }
 
 pub fn of(judged: Verdict) -> Lesson {
@@ -50,16 +76,18 @@ pub fn of(judged: Verdict) -> Lesson {
   claim (result == :guessed) == has_no_sample
   claim if has_no_sample { not result.message.contains("sample") }
 
-  suggested = judged.found.suggested else return :guessed
-  is_covered = judged.found.coverage.is_good()
-  usual =
-    choose(is_covered, judged.is_right(), suggested == judged.needed, suggested == judged.decision)
-  match (judged.timing, usual) {
-    (:early(_), :well_done | :misled) => :too_close
-    (:late(_, _), :well_done) => :too_long
-    (:ran_out, :misled) => :ran_short
-    else => usual
-  }
+  choose(
+    suggestion_in(judged),
+    if judged.found.coverage.is_good() { :covered } else { :poor },
+    if judged.is_right() { :right } else { :wrong },
+    judged.timing,
+  )
+}
+
+fn suggestion_in(judged: Verdict) -> Suggestion {
+  suggested = judged.found.suggested else return :no_sample
+  if suggested == judged.decision { return :followed }
+  if suggested == judged.needed { :right_but_ignored } else { :wrong_and_ignored }
 }
 
 // Nobody is told to sample more unless her sample was too close to call, and she had time to.
@@ -83,14 +111,4 @@ pub proof fn excuse_is_earned(ended: Visit, threshold: Threshold, decision: Deci
       standing.of(ended.samples[..leaves], threshold) == :enough
     }
   }
-}
-
-table choose(is_covered: Bool, is_right: Bool, is_sample_right: Bool, is_followed: Bool) -> Lesson {
-  true  | true  | true  | _     => :well_done
-  true  | true  | false | _     => :right_anyway
-  true  | false | false | true  => :misled
-  true  | false | false | false => :both_wrong
-  false | true  | _     | _     => :lucky
-  false | false | false | _     => :poor_sample
-  _     | false | true  | _     => :misread
 }
