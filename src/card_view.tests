@@ -1,6 +1,5 @@
 import ./app { App }
-import ./screens { down, draw, enter, escape, lap, plain_lines, press, started }
-import ./view
+import ./screens { down, draw, draw_in, enter, escape, lap, plain_lines, press, started }
 
 const title = "When have you seen enough?"
 
@@ -57,8 +56,7 @@ const any_key = [
 test "any key closes the card, and does nothing else" {
   var state = App.new(5), session = ui.Session.new((80, 24))
   before = draw(edit state, down + down + each("", "{enter}{lap}"))
-  session.send_keys("?{each(any_key)}", uses_alt: false)
-  after = session.render((edit provider) => with ui.View = edit provider { view.show(edit state) })
+  after = draw_in(edit session, edit state, "?{each(any_key)}")
   expect after.runs() == before.runs() and not session.has_quit()
 }
 

@@ -1,17 +1,16 @@
-import ./app { App }
 import ./exercise { Exercise }
 import ./layout { Plant }
 import ./plain
-import ./screens { down, enter, plain_lines, press }
+import ./screens { enter, plain_lines, press, started }
 import ./survey { Survey }
 import ./terms { terms_of }
 
 const titles = ["Your walk", "By the gate", "Fence line", "Diagonal", "Two rows", "Zigzag (W)"]
 
-// Plays yard 7 from the menu, and returns the review and the six rows of walks in its table.
+// Plays yard 7, and returns the review and the six rows of walks in its table.
 fn reviewed(chosen: Exercise, keys: Str) -> (Review, List<Text>) {
-  var state = App.new(7)
-  screen = press(edit state, "{down.repeat(Int(chosen))}{enter}{keys}{enter}w")
+  var state = started(7, chosen)
+  screen = press(edit state, "{keys}{enter}w")
   :reviewing(shown) = state.screen else panic("she has recommended")
   lines = plain_lines(screen)
   first = lines.find_where(line => line.starts_with("Your walk")) else panic("it has no table")
@@ -80,7 +79,7 @@ test "she can copy any pattern in her own time and get its row, with no time for
     // The patterns start with her whole allowance, however much of it she has spent.
     expect after.walks[1..] == before.walks[1..]
 
-    var state = App { exercise: chosen, next_yard_number: 7 }
-    expect press(edit state, enter + keys).contains("Time's up")
+    var state = started(7, chosen)
+    expect press(edit state, keys).contains("Time's up")
   }
 }

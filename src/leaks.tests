@@ -2,7 +2,9 @@
 import extra/tui { Frame, Run }
 import ./app { App }
 import ./exercise { Exercise }
-import ./screens { app_in, down, draw, enter, escape, lap, plain_lines, press, timing_in }
+import ./screens {
+  app_in, down, draw, enter, escape, lap, pick_keys, plain_lines, press, started, timing_in,
+}
 import ./tally { Insects }
 import ./yard { Yard }
 
@@ -22,16 +24,18 @@ fn seen_after(edit state: App, keys: [Text], yard_number: u32) -> List<List<Run>
   }))
 }
 
+// A yard with the leaves that she has turned, and this filling on all of the others.
+fn refilled_yard(state: App, filling: Insects) -> Yard {
+  :walking(walked) = state.screen else panic("she's still walking")
+  Yard.filled_by(leaf => walked.visit.seen_on(leaf) else filling)
+}
+
 // Types the keys in a real yard, and in one that shares only the leaves that they turn. That one
 // has another number too, since a screen could grow a yard again from its number.
 fn expect_no_leak(chosen: Exercise, yard_number: u32, keys: [Text], filling: Insects) {
-  var state = App { exercise: chosen, next_yard_number: yard_number }
-  state.start()
+  var state = started(yard_number, chosen)
   seen = seen_after(edit state, keys, yard_number)
-  :walking(walked) = state.screen else panic("she's still walking")
-
-  other_yard = Yard.filled_by(leaf => walked.visit.seen_on(leaf) else filling)
-  var other = app_in(other_yard, chosen, yard_number + 1)
+  var other = app_in(refilled_yard(state, filling), chosen, yard_number + 1)
   expect seen_after(edit other, keys, yard_number + 1) == seen
 }
 
@@ -70,12 +74,12 @@ test "her margin, her standing and the card give no leaf away" {
 
 test "her timing is the same whatever is on the leaves that she didn't turn" {
   walk = lap + "1".repeat(each(0, 30))
-  var state = App.new(each(u32(0), u32(56)))
-  _ = press(edit state, enter + walk)
-  :walking(walked) = copy state.screen else panic("she's still walking")
+  var state = started(each(u32(0), u32(56)))
+  _ = press(edit state, walk)
+  other_yards = fillings.map(filling => refilled_yard(state, filling))
   found = timing_in(plain_lines(press(edit state, "{enter}t")))
-  for filling in fillings {
-    var other = app_in(Yard.filled_by(leaf => walked.visit.seen_on(leaf) else filling))
+  for other_yard in other_yards {
+    var other = app_in(other_yard)
     expect timing_in(plain_lines(press(edit other, "{walk}{enter}t"))) == found
   }
 }
@@ -86,6 +90,9 @@ const keyboard: List<Text> = [
   "u",
 ]
 
+// These never open a box or take a step back, so they lead farther into the yard.
+const walking_keys: List<Text> = ["h", "j", "k", "l", " ", "1", "3"]
+
 type FiveDigits = u32 where 10_000 <= it < 99_999  // Both yards' titles are then as wide.
 
 test "nothing that she types gives a leaf away" (
@@ -94,7 +101,8 @@ test "nothing that she types gives a leaf away" (
   choices: List<u8>,
 ) {
   set_time_limit(120s)
-  typed = choices.first_items(40).map(choice => keyboard[choice % keyboard.size])
+  typed: List<Text> =
+    each(pick_keys(choices, keyboard, 40), [pick_keys(choices, walking_keys, 80).join("")])
   for filling in fillings {
     expect_no_leak(chosen, yard_number, typed, filling)
     expect_no_leak(chosen, yard_number, typed + [enter], filling)

@@ -2,7 +2,7 @@
 import sockets { FakeSignals }
 import system { FakeEnv, FakeLog, FakeStdin, FakeStdout }
 import unix { FakeTerminal }
-import ./screens { enter, escape, press, right, up }
+import ./screens { enter, escape, pick_keys, press, right, started, up }
 
 with Env = FakeEnv.new(),
   Log = FakeLog.new(),
@@ -68,9 +68,9 @@ test "Esc closes the box even if the next key comes right behind it" {
 }
 
 // The screen that she reaches from the open box, with this long between her keys.
-fn screen_after(keys: [Text], pause: Duration) -> Text {
-  var state = App.new(1)
-  _ = press(edit state, enter + enter)
+fn screen_at_pace(keys: [Text], pause: Duration) -> Text {
+  var state = started(1)
+  _ = press(edit state, enter)
   for at, key in keys { Stdin.after(1s + pause * at, key) }
   Stdin.after(2s + pause * keys.size, "\x03")
   expect run_on_screen(edit state) is :interrupted
@@ -97,19 +97,19 @@ const keyboard: List<Text> = [
 
 test "keys do the same however quickly they arrive" (choices: List<u8>) {
   run_as_written()  // A key that's lost or late would rightly change the screen.
-  keys = choices.first_items(12).map(choice => keyboard[choice % keyboard.size])
-  expect screen_after(keys, each(0ms, 10ms)) == screen_after(keys, 1s)
+  keys = pick_keys(choices, keyboard, 12)
+  expect screen_at_pace(keys, each(0ms, 10ms)) == screen_at_pace(keys, 1s)
 }
 
 test "the question takes the keys that come right behind q, and no more" {
   keys: List<Text> = [escape, "l", enter, "q", "w", "q", escape, escape, "q", "q", "l", "n", "1"]
-  expect screen_after(keys, each(0ms, 10ms, 1s)) == screen_after([escape, "l", "1"], 1s)
+  expect screen_at_pace(keys, each(0ms, 10ms, 1s)) == screen_at_pace([escape, "l", "1"], 1s)
 }
 
 test "q, Ctrl-L and Ctrl-Z only close the card, and a paste leaves it open" {
   closing = each("q", "\x0c", "\x1a", "\x1b[200~lll\x1b[201~l")
   keys: List<Text> = [escape, "?", closing, "1"]
-  expect screen_after(keys, each(0ms, 1s)) == screen_after([escape, "1"], 1s)
+  expect screen_at_pace(keys, each(0ms, 1s)) == screen_at_pace([escape, "1"], 1s)
 }
 
 test "the yard after the last one has a number that --yard accepts" {

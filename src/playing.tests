@@ -4,7 +4,9 @@ import ./app { App }
 import ./exercise { Exercise }
 import ./layout { all_plants }
 import ./plain { Scout }
-import ./screens { box_lines, down, draw, enter, escape, plain_lines, press, started, timing_in }
+import ./screens {
+  answers, box_lines, down, draw, enter, escape, pick_keys, plain_lines, press, started, timing_in,
+}
 import ./terms { statement, terms_of }
 import ./yard { Yard }
 
@@ -97,16 +99,14 @@ fn play(chosen: Exercise, yard_number: u32, runs: [Text], key: Str, said: Str) -
   scout
 }
 
-const answers: List<(Text, Text)> = [("t", "Treat"), ("w", "Wait"), ("r", "Return")]
-
-// Samples two plants in each block, in 8 minutes and 15 seconds.
-fn covering_walk() -> Text { "kkl1" + "lll2".repeat(7) + "kkk3" + "hhh4".repeat(7) }
+// The same steps and plants as `screens.lap`, which only turns first leaves. This uses all four.
+const lap_with_other_leaves: Text = "kkl1" + "lll2".repeat(7) + "kkk3" + "hhh4".repeat(7)
 
 // Lists of generated keys are too short to cover the yard or use up the time, so a seed draws them.
 test "any visit shows what the plain rules say" (chosen: Exercise, yard_number: u32, seed: u32) {
   set_time_limit(120s)
   var rng = random.new(seed), runs = List<Text>()
-  if rng.chance(0.5) { runs.push(covering_walk()) }
+  if rng.chance(0.5) { runs.push(lap_with_other_leaves) }
   for _ in 0..rng.below(12) {
     keys = List.filled_by(1 + rng.below(20), _ => "hjkkll  1234xuu".char_list()[rng.below(15)])
     runs.push(keys.map(key => "{key}").join(""))
@@ -118,7 +118,7 @@ test "any visit shows what the plain rules say" (chosen: Exercise, yard_number: 
 
 test "in every exercise she can cover the yard, spend her last second and still recommend" {
   (key, said) = each(answers)
-  runs: List<Text> = [covering_walk(), "4".repeat(70), " 1", "lhlh", "kjl1 "]
+  runs: List<Text> = [lap_with_other_leaves, "4".repeat(70), " 1", "lhlh", "kjl1 "]
   scout = play(each(Exercise.all), 3, runs, key, said)
   expect scout.seconds == 0 and plain.is_covered(scout.turned)
 }
@@ -130,7 +130,7 @@ test "until she turns a leaf, no screen says what she found" (
   answer: u8,
 ) {
   var state = started(yard_number, chosen)
-  walk = choices.first_items(20).map(choice => ["h", "j", "k", "l", "u"][choice % 5]).join("")
+  walk = pick_keys(choices, ["h", "j", "k", "l", "u"], 20).join("")
   notebook = plain_lines(press(edit state, walk))
   expect notebook[15].ends_with(" - aphids a leaf") and notebook[16].ends_with(" - ladybugs")
   expect box_lines(press(edit state, enter))[0] == "You found nothing, since no leaf was turned."
@@ -161,7 +161,7 @@ test "a visit whose slips are all taken back has the review of one without them"
   seed: u32,
 ) {
   set_time_limit(120s)
-  var rng = random.new(seed), walk = covering_walk()
+  var rng = random.new(seed), walk = lap_with_other_leaves
   for _ in 0..rng.below(80) { walk.push_char("hjkl 1".char_list()[rng.below(6)]) }
 
   var scout = Scout { seconds: 60 * terms_of(chosen).minutes }, with_slips = ""

@@ -1,6 +1,8 @@
 import ./app { App }
 import ./exercise { Exercise }
-import ./screens { app_in, enter, escape, lap, lesson_in, lopsided_walk, plain_lines, press }
+import ./screens {
+  answers, app_in, enter, escape, lap, lesson_in, lopsided_walk, plain_lines, press, started,
+}
 import ./tally { Insects }
 import ./yard { Yard }
 
@@ -9,7 +11,7 @@ fn app_with(aphids: u16, ladybugs: u16) -> App {
 }
 
 test "each key gives its recommendation, which is right in just one kind of yard" {
-  (key, said) = each(("t", "Treat"), ("w", "Wait"), ("r", "Return"))
+  (key, said) = each(answers)
   (aphids, ladybugs, needed) =
     each((u16(21), u16(1), "Treat"), (u16(7), u16(0), "Wait"), (u16(20), u16(1), "Return"))
   var state = app_with(aphids, ladybugs)
@@ -43,16 +45,13 @@ test "nothing is recommended or spent by a stray key, and Esc goes back to the y
 }
 
 test "after the review comes a new yard or the menu" {
-  var state = App.new(41)
-  expect press(edit state, "{enter}{enter}wn").contains("First walk, yard 42")
+  var state = started(41)
+  expect press(edit state, "{enter}wn").contains("First walk, yard 42")
   expect press(edit state, "{enter}wm").contains("Exercises")
 }
 
-// Samples two plants in each block, along the third and sixth rows.
-fn good_walk() -> Text { "kkl1" + "lll1".repeat(7) + "kkk1" + "hhh1".repeat(7) }
-
 test "coverage and the answer are reported separately, in all four combinations" {
-  (walk, spread_found) = each((good_walk(), "Coverage: good"), (Text() + "1234", "Coverage: poor"))
+  (walk, spread_found) = each((lap, "Coverage: good"), ("1234", "Coverage: poor"))
   (key, answer_found) = each(("t", "Answer: right"), ("w", "Answer: wrong"))
   var state = app_with(9, 0)
   screen = press(edit state, walk + enter + key)
@@ -74,7 +73,7 @@ test "she's told if her sample misled her, but her answer is still wrong" {
     ladybugs: 0,
   }))
 
-  screen = press(edit state, "{good_walk()}{enter}w")
+  screen = press(edit state, "{lap}{enter}w")
   expect screen.contains("Answer: wrong") and screen.contains(misled)
 }
 
@@ -84,7 +83,7 @@ test "the patterns walk her yard, and are set beside her walk and the truth" {
     ladybugs: 0,
   }))
 
-  lines = press(edit state, "1l1{enter}w").lines().map(line => line.words().list().join(" "))
+  lines = plain_lines(press(edit state, "1l1{enter}w"))
   expect lines.any(line => line.starts_with("The truth 768 12.0 ■■■■■■│■■■ Treat"))
   expect lines.any(line => line.starts_with("Your walk 2 0.0 │ ✗ Wait ✗ poor"))
   expect lines.any(line => line.starts_with("By the gate 65 0.0 │ ✗ Wait ✗ poor"))
@@ -116,17 +115,14 @@ fn coverage_report(walk: Str, aphids: u16, key: Str) -> List<Text> {
 
 test "coverage names just the faults that it has, whatever the yard and her answer" {
   (walk, report): (Text, List<Text>) = each(
-    (good_walk(), ["Coverage: good You sampled every block, and leaned on none."]),
+    (lap, ["Coverage: good You sampled every block, and leaned on none."]),
+    (copy lap.trim_suffix("1"), ["Coverage: poor Fewer than two plants were sampled in A."]),
     (
-      copy good_walk().trim_suffix("1"),
-      ["Coverage: poor Fewer than two plants were sampled in A."],
-    ),
-    (
-      good_walk() + "234l1234",
+      lap + "234l1234",
       ["Coverage: poor Your leaves were uneven: 9 from block A, and 2 from block B."],
     ),
     (
-      good_walk() + "kk" + "1234llllll".repeat(4) + "1",
+      lap + "kk" + "1234llllll".repeat(4) + "1",
       [
         "Coverage: poor Your leaves were uneven: 7 from block D, and 2 from block E.",
         "Over half of your leaves came from beside the fence.",
@@ -165,7 +161,7 @@ test "the lesson tells a poor sample from a misleading one and from a misreading
     ladybugs: 0,
   }))
 
-  walk = if is_covered { good_walk() } else { "1" }
+  walk = if is_covered { lap } else { "1" }
   expect press(edit state, "{walk}{enter}{if is_right { "t" } else { "w" }}").contains(expected)
 }
 
@@ -176,7 +172,7 @@ test "an answer that her sample didn't point to isn't put down to her sample" {
     ladybugs: 0,
   }))
 
-  expect lesson_in(plain_lines(press(edit state, "{good_walk()}{enter}r")))
+  expect lesson_in(plain_lines(press(edit state, "{lap}{enter}r")))
     == "Your sample pointed the wrong way, and your answer didn't follow it either."
 }
 
@@ -221,8 +217,8 @@ fn findings_in(
   key: Str,
   exercise: Exercise = :first_walk,
 ) -> List<Text> {
-  var state = App { exercise, next_yard_number: yard_number }
-  plain_lines(press(edit state, "{enter}{walk}{enter}{key}"))
+  var state = started(yard_number, exercise)
+  plain_lines(press(edit state, walk + enter + key))
 }
 
 test "a sample that's mostly from near the gate is poor, even if her answer is right" {
@@ -253,7 +249,7 @@ test "four leaves from one block and two from the others is good coverage, and f
     ("2323", "Coverage: good You sampled every block, and leaned on none."),
     ("234", "Coverage: poor Your leaves were uneven: 5 from block A, and 2 from block B."),
   )
-  lines = findings_in(5, good_walk() + more, "t")
+  lines = findings_in(5, lap + more, "t")
   expect lines[1].starts_with("Answer: right") and coverage_in(lines) == [report]
 }
 

@@ -14,12 +14,20 @@ pub const down = "\x1b[B"
 pub const right = "\x1b[C"
 pub const left = "\x1b[D"
 
+// The key for each recommendation, and what the review calls it.
+pub const answers: List<(Text, Text)> = [("t", "Treat"), ("w", "Wait"), ("r", "Return")]
+
 // Takes 24 of its 36 leaves from the gate's block and the next.
 pub const lopsided_walk =
   "k1234l1234l1234llll1234l1234l1234kkllll1l1lllll1l1k1h1hhhhh1h1hhhhh1h1h1h1"
 
 // Takes 8:15, and one leaf from each of 16 plants, with good coverage.
 pub const lap = "kkl1lll1lll1lll1lll1lll1lll1lll1kkk1hhh1hhh1hhh1hhh1hhh1hhh1hhh1"
+
+// Turns a test's generated numbers into at most `limit` keys from this keyboard.
+pub fn pick_keys(choices: [u8], keyboard: [Text], limit: Size) -> List<Text> {
+  choices.first_items(limit).map(choice => keyboard[choice % keyboard.size])
+}
 
 // Starts an exercise in the yard that has this number.
 pub fn started(yard_number: YardNumber, exercise: Exercise = :first_walk) -> App {
@@ -37,11 +45,16 @@ pub fn app_in(hidden: Yard, exercise: Exercise = :first_walk, yard_number: YardN
   }
 }
 
+// Types the keys in a session that the caller keeps. Alt is off, as it is in main.
+pub fn draw_in(edit session: ui.Session, edit state: App, keys: Str) -> Frame {
+  session.send_keys(keys, uses_alt: false)
+  session.render((edit provider) => with ui.View = edit provider { view.show(edit state) })
+}
+
 // Types the keys, and returns what's then on the screen.
 pub fn draw(edit state: App, keys: Str, size: (Int, Int) = (80, 24)) -> Frame {
   var session = ui.Session.new(size)
-  session.send_keys(keys, uses_alt: false)
-  session.render((edit provider) => with ui.View = edit provider { view.show(edit state) })
+  draw_in(edit session, edit state, keys)
 }
 
 // The same, without the styles.
@@ -52,8 +65,7 @@ pub fn press(edit state: App, keys: Str, size: (Int, Int) = (80, 24)) -> Text {
 // Types the keys, and returns whether they end the program.
 pub fn quits(edit state: App, keys: Str, size: (Int, Int) = (80, 24)) -> Bool {
   var session = ui.Session.new(size)
-  session.send_keys(keys, uses_alt: false)
-  _ = session.render((edit provider) => with ui.View = edit provider { view.show(edit state) })
+  _ = draw_in(edit session, edit state, keys)
   session.has_quit()
 }
 

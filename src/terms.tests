@@ -2,7 +2,7 @@
 // from the exercise, so that a slip in either place shows.
 import ./app { App }
 import ./exercise { Exercise }
-import ./screens { app_in, box_lines, down, enter, plain_lines, press }
+import ./screens { answers, app_in, box_lines, down, enter, plain_lines, press }
 import ./tally { Insects }
 import ./yard { Yard }
 
@@ -64,7 +64,7 @@ test "she's judged by that threshold, to the last aphid and ladybug" {
   enough = (768 * aphids).ceil_div(20)
   (missing, ladybugs, needed) =
     each((1, enough, "Wait"), (0, enough, "Return"), (0, enough - 1, "Treat"))
-  (key, said) = each(("t", "Treat"), ("w", "Wait"), ("r", "Return"))
+  (key, said) = each(answers)
 
   var state = app_in(yard_on_the_line(aphids, missing, ladybugs), chosen)
   expect plain_lines(press(edit state, enter + key))[1]

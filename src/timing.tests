@@ -1,9 +1,9 @@
 import ./app { App }
-import ./screens { enter, lap, plain_lines, press, started, timing_in }
+import ./screens { answers, enter, lap, plain_lines, press, started, timing_in }
 
 // The finding on timing after this walk, which has to be the same whatever she answers.
 fn timing_after(take state: App, walk: Str) -> List<Text> {
-  timing_in(plain_lines(press(edit state, walk + enter + each("t", "w", "r"))))
+  timing_in(plain_lines(press(edit state, walk + enter + each(answers).0)))
 }
 
 test "she's early if she stops on the threshold, and in good time once she has settled it" {

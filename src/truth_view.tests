@@ -67,8 +67,8 @@ fn mark_at(screen: Str, plant: Plant) -> Text {
 test "every plant is marked by all four of its leaves, and b goes back to the aphids" {
   chosen = each(Exercise.all)
   limit = terms_of(chosen).aphids
-  var state = App { exercise: chosen, next_yard_number: 5 }
-  aphids = press(edit state, "{enter}{enter}w\t")
+  var state = started(5, chosen)
+  aphids = press(edit state, "{enter}w\t")
   ladybugs = press(edit state, "b")
   expect press(edit state, "b") == aphids
 
@@ -89,8 +89,8 @@ fn highlighted_plants(edit state: App) -> List<Plant> {
 }
 
 test "each route highlights just the plants that it sampled, and has its own counts" {
-  var state = App.new(5)
-  _ = press(edit state, "{enter}l1llkk23{enter}w\t")
+  var state = started(5)
+  _ = press(edit state, "l1llkk23{enter}w\t")
   :reviewing(shown) = copy state.screen else panic("she has recommended")
   yard = Exercise.first_walk.grow(5)
   truth = plain.count_all(yard)
@@ -115,8 +115,8 @@ test "each route highlights just the plants that it sampled, and has its own cou
 }
 
 test "her route is unbroken where it crosses the border between rows 4 and 5" {
-  var state = App.new(5)
-  expect press(edit state, "{enter}{lopsided_walk}{enter}t\t")
+  var state = started(5)
+  expect press(edit state, "{lopsided_walk}{enter}t\t")
     .lines()[9]
     .starts_with("│════════════╬═══════════╬═══════════╬══│═════════│")
 }
@@ -139,9 +139,9 @@ fn gap_mark(route: [Plant], column: Int, line: Int) -> Char {
 }
 
 test "the borders show for both insects, under every route, and hide no plant" {
-  var state = App.new(5)
+  var state = started(5)
   shows_ladybugs = each(false, true)
-  _ = press(edit state, "{enter}{lopsided_walk}{enter}t\t{if shows_ladybugs { "b" } else { "" }}")
+  _ = press(edit state, "{lopsided_walk}{enter}t\t{if shows_ladybugs { "b" } else { "" }}")
   :reviewing(shown) = copy state.screen else panic("she has recommended")
   yard = Exercise.first_walk.grow(5)
 

@@ -1,8 +1,7 @@
-import ./screens { draw, enter, escape, lopsided_walk, press, quits }
+import ./screens { draw, draw_in, enter, escape, lopsided_walk, pick_keys, press, quits, started }
 
 test "a terminal that's too small says so, and keys spend no time there" {
-  var state = App.new(1)
-  _ = press(edit state, enter)
+  var state = started(1)
   expect press(edit state, "lll", each((79, 24), (80, 23))).contains("enlarge the terminal")
   expect press(edit state, "").contains("18:00 left")
 }
@@ -20,7 +19,7 @@ test "the screen is centered in a large terminal" {
 }
 
 // Every key that some screen listens for, apart from q, and one that none does.
-const keys = [
+const keyboard: List<Text> = [
   "\r", "\t", "\x1b", "\x1b[A", "\x1b[B", "h", "l", " ", "3", "t", "w", "r", "b", "n", "m", "?",
   "u", "x",
 ]
@@ -30,9 +29,8 @@ test "whatever she types, all of the screen fits and she's told how to leave it"
   choices: List<u8>,
 ) {
   var state = App.new(yard), session = ui.Session.new((80, 24))
-  for choice in choices.first_items(25) {
-    session.send_keys(keys[choice % keys.size])
-    frame = session.render((edit provider) => with ui.View = edit provider { show(edit state) })
+  for key in pick_keys(choices, keyboard, 25) {
+    frame = draw_in(edit session, edit state, key)
     way_out = if state.is_card_open { "Any key closes" } else { "q quit" }
     expect not frame.text().contains("…") and frame.text().contains(way_out)
   }
@@ -48,8 +46,8 @@ test "q quits at once from every screen, if she has no time to lose" {
 }
 
 test "q quits at once if she has taken back every step" {
-  var state = App.new(5)
-  expect not quits(edit state, "{enter}llkuuqn")
+  var state = started(5)
+  expect not quits(edit state, "llkuuqn")
   expect quits(edit state, each("uq", "uuq"))
 }
 
@@ -64,16 +62,16 @@ test "q quits at once in a terminal that's too small, even if it was asking or s
 const question = "Quit and lose this visit?"
 
 test "after a step or a leaf q asks, in the yard or the box, and y then quits" {
-  var state = App.new(5)
-  expect not quits(edit state, "{enter}{each("l", "1", "1".repeat(72))}{each("", enter)}yq")
+  var state = started(5)
+  expect not quits(edit state, "{each("l", "1", "1".repeat(72))}{each("", enter)}yq")
   screen = press(edit state, "")
   expect screen.contains(question) and screen.contains("y quit  n keep scouting")
   expect quits(edit state, "y")
 }
 
 test "Esc goes back from the question to the box, and then to the yard" {
-  var state = App.new(5)
-  yard = press(edit state, "{enter}l1")
+  var state = started(5)
+  yard = press(edit state, "l1")
   expect yard.contains("Row 8, plant 2") and yard.contains("1 leaf") and yard.contains("17:40 left")
   box = press(edit state, enter)
   asking = press(edit state, "q")
@@ -86,10 +84,7 @@ test "Esc goes back from the question to the box, and then to the yard" {
 
 // Joins the chosen keys, and leaves out the unwanted ones.
 fn typing(choices: [u8], unwanted: [Str]) -> Text {
-  choices.first_items(25)
-    .map(choice => keys[choice % keys.size])
-    .filter(key => not unwanted.has(key))
-    .join("")
+  pick_keys(choices, keyboard, 25).filter(key => not unwanted.has(key)).join("")
 }
 
 test "whatever she types while it asks, her visit is as she left it" (
@@ -97,10 +92,10 @@ test "whatever she types while it asks, her visit is as she left it" (
   walk: List<u8>,
   strays: List<u8>,
 ) {
-  var state = App.new(yard)
+  var state = started(yard)
 
   // A u could give her all of her time back, and then q wouldn't ask.
-  before = draw(edit state, "{enter}l{typing(walk, ["t", "w", "r", "?", "u"])}")
+  before = draw(edit state, "l{typing(walk, ["t", "w", "r", "?", "u"])}")
   var undisturbed = copy state
   asking = draw(edit state, "q")
   expect not quits(edit state, "q{typing(strays, ["n", escape])}q")

@@ -6,8 +6,8 @@ import ./tally { Insects }
 import ./yard { Yard }
 
 fn screen_after(keys: Str) -> Text {
-  var state = App.new(1)
-  press(edit state, enter + keys)
+  var state = started(1)
+  press(edit state, keys)
 }
 
 test "the map shows her route, and the clock what it cost" {
@@ -63,18 +63,6 @@ test "Space turns the leaves in order, and skips one that she has turned" {
 
   expect screen.contains("Notebook: 4 leaves") and screen.contains(" 2.7 aphids a leaf")
   expect screen.contains("1 ladybug per 11 aphids") and screen.contains("17:00 left")
-}
-
-test "the screen gives away nothing about a leaf that she hasn't turned" (choices: List<u8>) {
-  keys =
-    choices.first_items(80).map(choice => ["h", "j", "k", "l", " ", "1", "3"][choice % 7]).join("")
-  var state = app_in(Yard.filled_by(by_leaf_number))
-  screen = draw(edit state, keys)
-  :walking(walked) = state.screen else panic("she's still walking")
-
-  swarming = Insects { aphids: 900, ladybugs: 90 }
-  var other = app_in(Yard.filled_by(leaf => walked.visit.seen_on(leaf) else swarming))
-  expect draw(edit other, keys).runs() == screen.runs()
 }
 
 // The picture of the leaf, without the map beside it.
