@@ -1,9 +1,30 @@
 import ./exercise { Exercise }
 import ./layout { Plant }
 import ./plain
-import ./screens { enter, plain_lines, press, started }
+import ./screens { app_in, app_with, enter, plain_lines, press, started }
 import ./survey { Survey }
+import ./tally { Insects }
 import ./terms { terms_of }
+import ./yard { Yard }
+
+test "the patterns walk her yard, and are set beside her walk and the truth" {
+  var state = app_in(Yard.filled_by(leaf => Insects {
+    aphids: if leaf.plant.place < 6 { 0 } else { 16 },
+    ladybugs: 0,
+  }))
+
+  lines = plain_lines(press(edit state, "1l1{enter}w"))
+  expect lines.any(line => line.starts_with("The truth 768 12.0 ■■■■■■│■■■ Treat"))
+  expect lines.any(line => line.starts_with("Your walk 2 0.0 │ ✗ Wait ✗ poor"))
+  expect lines.any(line => line.starts_with("By the gate 65 0.0 │ ✗ Wait ✗ poor"))
+  expect lines.any(line => line.starts_with("Diagonal 60 ") and line.contains("✓ Treat ✗ poor"))
+  expect lines.any(line => line.starts_with("Zigzag (W) 49 ") and line.contains("✓ Treat ✓ good"))
+}
+
+test "an empty sample points to nothing, and is never right" {
+  var state = app_with(9, 0)
+  expect press(edit state, "1l1{enter}wn{enter}w").contains("✗ nothing  ✗ poor        0 of 100")
+}
 
 const titles = ["Your walk", "By the gate", "Fence line", "Diagonal", "Two rows", "Zigzag (W)"]
 

@@ -3,7 +3,7 @@ import extra/tui { Frame, Run }
 import ./app { App }
 import ./exercise { Exercise }
 import ./screens {
-  app_in, down, draw, enter, escape, lap, pick_keys, plain_lines, press, started, timing_in,
+  app_in, down, draw, enter, escape, findings_after, lap, pick_keys, press, started, timing_in,
 }
 import ./tally { Insects }
 import ./yard { Yard }
@@ -76,11 +76,9 @@ test "her timing is the same whatever is on the leaves that she didn't turn" {
   walk = lap + "1".repeat(each(0, 30))
   var state = started(each(u32(0), u32(56)))
   _ = press(edit state, walk)
-  other_yards = fillings.map(filling => refilled_yard(state, filling))
-  found = timing_in(plain_lines(press(edit state, "{enter}t")))
-  for other_yard in other_yards {
-    var other = app_in(other_yard)
-    expect timing_in(plain_lines(press(edit other, "{walk}{enter}t"))) == found
+  found = timing_in(findings_after(state, "", "t"))
+  for filling in fillings {
+    expect timing_in(findings_after(app_in(refilled_yard(state, filling)), walk, "t")) == found
   }
 }
 

@@ -4,6 +4,7 @@ import extra/tui { Frame }
 import ./app { App }
 import ./exercise { Exercise }
 import ./outing { Outing, YardNumber }
+import ./tally { Insects }
 import ./view
 import ./yard { Yard }
 
@@ -24,6 +25,13 @@ pub const lopsided_walk =
 // Takes 8:15, and one leaf from each of 16 plants, with good coverage.
 pub const lap = "kkl1lll1lll1lll1lll1lll1lll1lll1kkk1hhh1hhh1hhh1hhh1hhh1hhh1hhh1"
 
+// The lap of yard 33 in "First walk", with all four leaves wherever the first is bad.
+pub const chasing_walk =
+  "kkl1234lll1lll1lll1lll1lll1234lll1234lll1kkk1hhh1hhh1234hhh1234hhh1234hhh1hhh1hhh1"
+
+// Samples two clumps of eight plants, where the blocks' corners meet.
+pub const bunched_walk = "kkkllll1k1l1j1l1k1l1j1lllllllll1k1l1j1l1k1l1j1"
+
 // Turns a test's generated numbers into at most `limit` keys from this keyboard.
 pub fn pick_keys(choices: [u8], keyboard: [Text], limit: Size) -> List<Text> {
   choices.first_items(limit).map(choice => keyboard[choice % keyboard.size])
@@ -43,6 +51,11 @@ pub fn app_in(hidden: Yard, exercise: Exercise = :first_walk, yard_number: YardN
     exercise,
     next_yard_number: yard_number + 1,
   }
+}
+
+// Starts "First walk" in a yard that has these insects on every leaf.
+pub fn app_with(aphids: u16, ladybugs: u16) -> App {
+  app_in(Yard.filled_by(_ => Insects { aphids, ladybugs }))
 }
 
 // Types the keys in a session that the caller keeps. Alt is off, as it is in main.
@@ -83,11 +96,9 @@ pub fn box_lines(screen: Str) -> List<Text> {
   plain_lines(inside).filter(line => not line.is_empty())
 }
 
-// The lesson, which stands by itself above the table of the review's findings.
-pub fn lesson_in(lines: [Text]) -> Text {
-  header = lines.find_where(line => line.starts_with("Route")) else panic("it has no table")
-  expect lines[header - 3] == "" and lines[header - 1] == ""
-  lines[header - 2]
+// The lines of the review's findings, after she takes this walk and answers with this key.
+pub fn findings_after(take state: App, walk: Str, key: Str) -> List<Text> {
+  plain_lines(press(edit state, walk + enter + key))
 }
 
 // The two lines of the review's finding on timing.

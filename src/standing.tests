@@ -1,7 +1,5 @@
 import ./exercise { Exercise }
-import ./screens { app_in, enter, lap, press, started }
-import ./tally { Insects }
-import ./yard { Yard }
+import ./screens { app_with, enter, lap, press, started }
 
 fn standings_on(screen: Str) -> List<Standing> {
   Standing.all.filter(listed => screen.contains(listed.title))
@@ -55,8 +53,7 @@ test "ladybugs don't matter under the threshold" {
 }
 
 test "no ladybugs are plainly too few, and no aphids are plainly under the threshold" {
-  insects = Insects { aphids: each(u16(0), u16(20)), ladybugs: 0 }
-  var state = app_in(Yard.filled_by(_ => insects))
+  var state = app_with(each(u16(0), u16(20)), 0)
   expect standings_on(press(edit state, lap)) == [:enough]
 }
 

@@ -1,9 +1,9 @@
 import ./app { App }
-import ./screens { answers, enter, lap, plain_lines, press, started, timing_in }
+import ./screens { answers, findings_after, lap, press, started, timing_in }
 
 // The finding on timing after this walk, which has to be the same whatever she answers.
 fn timing_after(take state: App, walk: Str) -> List<Text> {
-  timing_in(plain_lines(press(edit state, walk + enter + each(answers).0)))
+  timing_in(findings_after(state, walk, each(answers).0))
 }
 
 test "she's early if she stops on the threshold, and in good time once she has settled it" {
@@ -12,6 +12,13 @@ test "she's early if she stops on the threshold, and in good time once she has s
       "",
       [
         "Timing: early You hadn't seen enough, and stopped with 9:45 left.",
+        "Margin 2.0, from 16 plants. Aphids too close to call.",
+      ],
+    ),
+    (
+      "1".repeat(27),
+      [
+        "Timing: early You hadn't seen enough, and stopped with 3:00 left.",
         "Margin 2.0, from 16 plants. Aphids too close to call.",
       ],
     ),
@@ -27,9 +34,11 @@ test "she's early if she stops on the threshold, and in good time once she has s
 }
 
 test "she may go on for three minutes after she has seen enough, and no more" {
-  (more, finding) = each(
+  (more, finding): (Text, Text) = each(
     ("", "Timing: good You had seen enough, and stopped with 6:45 left."),
     ("l", "Timing: late You had seen enough at leaf 16, and went on for 3:05."),
+    ("1", "Timing: late You had seen enough at leaf 16, and went on for 3:15."),
+    ("1".repeat(27), "Timing: late You had seen enough at leaf 16, and went on for 9:45."),
   )
   expect timing_after(started(0), lap + "1".repeat(12) + more)[0] == finding
 }

@@ -1,7 +1,9 @@
 import ./app { App }
 import ./exercise { Exercise }
 import ./layout { Leaf }
-import ./screens { app_in, down, draw, enter, escape, lap, left, press, quits, right, started, up }
+import ./screens {
+  app_in, app_with, down, draw, enter, escape, lap, left, press, quits, right, started, up,
+}
 import ./tally { Insects }
 import ./yard { Yard }
 
@@ -101,6 +103,13 @@ test "with 14 seconds left she can only walk" {
 test "the yard lists all of its keys" {
   expect screen_after("").lines()[23]
     == "arrows walk  u undo  Space next leaf  1-4 leaf  Enter recommend  ? help  q quit"
+}
+
+test "nothing is recommended or spent by a stray key, and Esc goes back to the yard" {
+  var state = app_with(9, 0)
+  expect press(edit state, "twr{enter}l 1").contains("What do you recommend?")
+  screen = press(edit state, escape)
+  expect screen.contains("18:00 left") and not screen.contains("What do you recommend?")
 }
 
 const alt_right = "\x1b[1;3C"
