@@ -40,6 +40,17 @@ pub fn Plant.neighbor(self, direction: Direction) -> Plant? {
   Plant { row, place }
 }
 
+// The direction of the step from this plant to one that's next to it.
+pub fn Plant.direction_to(self, next: Plant) -> Direction {
+  claim every direction: Direction {
+    if @neighbor(direction) == next { result == direction }
+  }
+
+  if next.row < @row { return :north }
+  if next.row > @row { return :south }
+  if next.place < @place { :west } else { :east }
+}
+
 pub fn Plant.is_beside_fence(self) -> Bool {
   claim result == any direction: Direction { @neighbor(direction) is none }
 

@@ -168,7 +168,7 @@ data Habit { favors_infested_plants: Bool, leaves_if_favored: LeafNumber }
 
 // Turns one leaf, and more if it's the kind that she favors.
 fn sample_plant(edit scout: Visit, chosen: Exercise, habit: Habit) {
-  is_infested = scout.turn_leaf(1).aphids >= chosen.aphids_per_leaf
+  is_infested = scout.turn_leaf(1).sample.insects.aphids >= chosen.aphids_per_leaf
   if is_infested == habit.favors_infested_plants {
     for number in 2..=habit.leaves_if_favored { _ = scout.turn_leaf(number) }
   }

@@ -110,18 +110,12 @@ pub fn Outing.turn_leaf(edit self, number: LeafNumber) {
   claim if @notice is :turned(_) { @visit.samples.size == (old self).visit.samples.size + 1 }
   claim if @notice is not :turned(_) { @visit.samples == (old self).visit.samples }
 
-  leaf = Leaf { plant: @visit.position, number }
-  first_look = @visit.samples.first_where(sample => sample.leaf == leaf)
-  insects = @visit.turn_leaf(number) catch refusal {
+  look = @visit.turn_leaf(number) catch refusal {
     @notice = :refused(refusal)
     return
   }
 
-  @notice = if first_look is some(sample) {
-    :turned_again(sample)
-  } else {
-    :turned(Sample { leaf, insects, time_left: @visit.time_left })
-  }
+  @notice = if look.is_first { :turned(look.sample) } else { :turned_again(look.sample) }
 }
 
 pub fn Outing.turn_next_leaf(edit self) {

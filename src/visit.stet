@@ -18,6 +18,9 @@ pub data Sample {
   time_left: Duration,
 }
 
+// What came of turning a leaf. A second look gives the sample that she wrote down at the first.
+pub data Look { sample: Sample, is_first: Bool }
+
 pub type Visit {
   // This is private, so that the screens can only show what she has sampled.
   hidden: Yard,
@@ -126,7 +129,7 @@ pub fn Visit.take_back_step(edit self) -> Bool {
   steps = @route.size - 1
   if steps == @kept_steps { return false }
   previous = @route[steps - 1]
-  @time_left += if previous.row == @position.row { time_along_row } else { time_across_row }
+  @time_left += step_time(previous.direction_to(@position))
   @position = previous
   @route.truncate(steps)
   true
@@ -152,33 +155,41 @@ pub fn step_back_restores(visit: Visit, direction: Direction) -> ProofOnly<Bool>
 }
 
 // Looks at a leaf of the plant where she stands. A second look takes as long as the first.
-pub fn Visit.turn_leaf(edit self, number: LeafNumber) -> Insects {
+pub fn Visit.turn_leaf(edit self, number: LeafNumber) -> Look {
   spec turned = Leaf { plant: (old @position), number }
   claim succeeds == (15s <= old @time_left)
   claim if fails { identical(self, old self) }
   claim @position == old @position and @route == old @route
   claim if succeeds {
-    result == @hidden.insects_on(turned) and @time_left == old @time_left - 15s
+    result.sample.leaf == turned
+      and result.sample.insects == @hidden.insects_on(turned)
+      and @samples.has(result.sample)
+      and @time_left == old @time_left - 15s
   }
 
   claim if succeeds {
     if (old @samples).any(sample => sample.leaf == turned) {
-      @samples == old @samples and @kept_steps == old @kept_steps
+      not result.is_first and @samples == old @samples and @kept_steps == old @kept_steps
     } else {
-      @samples == old @samples + [Sample { leaf: turned, insects: result, time_left: @time_left }]
+      result.is_first
+        and result.sample.time_left == @time_left
+        and @samples == old @samples + [result.sample]
         and @kept_steps == @route.size - 1
     }
   }
 
   @spend(time_per_leaf)
   leaf = Leaf { plant: @position, number }
-  insects = @hidden.insects_on(leaf)
-  if @seen_on(leaf) is none {
-    @samples.push(Sample { leaf, insects, time_left: @time_left })
-    @kept_steps = @route.size - 1
-  }
+  if @sample_of(leaf) is some(earlier) { return Look { sample: earlier, is_first: false } }
 
-  insects
+  sample = Sample { leaf, insects: @hidden.insects_on(leaf), time_left: @time_left }
+  @samples.push(sample)
+  @kept_steps = @route.size - 1
+  Look { sample, is_first: true }
+}
+
+fn Visit.sample_of(self, leaf: Leaf) -> Sample? {
+  @samples.first_where(sample => sample.leaf == leaf)
 }
 
 // Returns none if she hasn't turned this leaf.
@@ -186,7 +197,7 @@ pub fn Visit.seen_on(self, leaf: Leaf) -> Insects? {
   claim (result is none) == not @samples.any(sample => sample.leaf == leaf)
   claim if result is some(seen) { seen == @hidden.insects_on(leaf) }
 
-  @samples.first_where(sample => sample.leaf == leaf)?.insects
+  @sample_of(leaf)?.insects
 }
 
 pub fn Visit.sampled_leaves(self) -> List<Leaf> {

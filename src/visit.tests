@@ -35,7 +35,7 @@ test "a leaf that's checked twice shows the same insects, and counts once" {
   visit.walk(:east)
   _ = visit.turn_leaf(2)
   visit.walk(:west)
-  expect visit.turn_leaf(2) == first_look
+  expect first_look.is_first and visit.turn_leaf(2) == Look { ..first_look, is_first: false }
   expect visit.tally() == Tally { leaves: 2, aphids: 673 + 677, ladybugs: 4 }
   expect visit.time_left == 5m - 55s
 }
@@ -94,7 +94,10 @@ test "whatever she does, her estimate is of the different leaves that she saw" (
   for action in actions {
     match action {
       :step(direction) => visit.walk(direction) catch _ {}
-      :look(number) => _ = seen.add(visit.turn_leaf(number).aphids catch _ { continue })
+      :look(number) => {
+        look = visit.turn_leaf(number) catch _ { continue }
+        _ = seen.add(look.sample.insects.aphids)
+      }
       :take_back => _ = visit.take_back_step()
     }
   }
