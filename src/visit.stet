@@ -48,11 +48,11 @@ pub type Visit {
   claim @kept_steps < @route.size and if @samples.is_empty() { @kept_steps == 0 }
   claim every sample in @samples { @route[..@kept_steps + 1].has(sample.leaf.plant) }
   claim every sample in @samples {
-    1_000_000 * (walking_seconds(@route) - walking_seconds(@route[..@kept_steps + 1]))
+    walking_micros(@route) - walking_micros(@route[..@kept_steps + 1])
       <= sample.time_left.micros() - @time_left.micros()
   }
   // No step or leaf comes free, to her or to a pattern.
-  claim 1_000_000 * (walking_seconds(@route) + 15 * @samples.size)
+  claim walking_micros(@route) + 15s.micros() * @samples.size
     <= @allowance.micros() - @time_left.micros()
   // Nothing that she does changes the insects or the allowance.
   claim every method {
@@ -63,10 +63,12 @@ spec fn is_one_step(from: Plant, to: Plant) -> Bool {
   (to.row - from.row).abs() + (to.place - from.place).abs() == 1
 }
 
-spec fn walking_seconds(route: [Plant]) -> Int {
+// What a route costs. The claims add up time as Ints, since a sum of Durations is clamped. They use
+// microseconds, which are a Duration's own unit, since whole seconds would round the clock.
+spec fn walking_micros(route: [Plant]) -> Int {
   if route.size < 2 { return 0 }
   is_along_row = route[route.size - 1].row == route[route.size - 2].row
-  walking_seconds(route[..route.size - 1]) + if is_along_row { 5 } else { 8 }
+  walking_micros(route[..route.size - 1]) + if is_along_row { 5s.micros() } else { 8s.micros() }
 }
 
 // Whether this is the same visit, later on: no insect has changed, no sample is lost, nor any step
@@ -82,7 +84,7 @@ pub spec fn Visit.continues(self, earlier: Visit) -> Bool {
 
 // All the time that she has spent, apart from what her route cost.
 spec fn Visit.micros_on_leaves(self) -> Int {
-  @allowance.micros() - @time_left.micros() - 1_000_000 * walking_seconds(@route)
+  @allowance.micros() - @time_left.micros() - walking_micros(@route)
 }
 
 pub fn Visit.new(take hidden: Yard, allowance: Allowance) -> Visit {
@@ -145,6 +147,10 @@ pub spec fn Visit.is_one_step_before(self, other: Visit) -> Bool {
 }
 
 // Any step can be taken back at once, and the whole visit is then as it was.
+//
+// This is a proof, so nothing calls it. A `proof fn` can't make calls that edit a visit, so it's an
+// ordinary function that claims to return true. Its result is ProofOnly so that it can use
+// `identical`, which only proofs can.
 pub fn step_back_restores(visit: Visit, direction: Direction) -> ProofOnly<Bool> {
   claim if succeeds { result }
 
