@@ -33,6 +33,9 @@ pub type Outing {
   claim if @notice is :turned(sample) | :turned_again(sample) { @visit.samples.has(sample) }
   // She's never told that there's no step while her route has one.
   claim if @notice is :no_step_left { @visit.route.size == 1 }
+  // She's only refused for lack of time once she has none for a leaf, when "Time's up" shows
+  // anyway.
+  claim if @notice is :refused(:out_of_time) { @visit.time_left < 15s }
 
 pub fn Outing.new(chosen: Exercise, yard_number: YardNumber, take hidden: Yard) -> Outing {
   Outing { exercise: chosen, yard_number, visit: Visit.new(hidden, chosen.allowance) }

@@ -28,7 +28,8 @@ table key_for(decision: Decision) -> Char {
   :come_back => 'r'
 }
 
-// Returns her recommendation, once she makes it.
+// Returns her recommendation, once she makes it. The claims are here so that they cover the yard,
+// its keys and both boxes.
 pub fn show(edit current: Outing) -> Decision? {
   claim current.continues(old current)
 
@@ -62,37 +63,12 @@ pub fn show(edit current: Outing) -> Decision? {
   claim never uses growth.grow
   claim never uses Yard.insects_on except [handle_keys]
 
-  threshold = current.exercise.threshold()
-  title_line(current)
-  ui.row(height: :fixed(yard_map.height + 1), gap: 1, () => {
-    ui.column(width: :fixed(yard_map.width), () => {
-      ui.canvas(height: :fixed(yard_map.height), (edit frame) => {
-        yard_map.draw_visit(edit frame, current.visit, threshold)
-      })
+  show_yard(current)
+  route_keys(edit current)
+}
 
-      heat.show_legend(:aphids, threshold)
-    })
-
-    ui.column(width: :fill, () => {
-      plant_at_hand(current)
-      ui.canvas(height: :fixed(leaf_picture.height), (edit frame) => {
-        leaf_picture.draw(edit frame, current.leaf_in_hand())
-      })
-
-      wording.show_counts("Notebook", current.visit.tally())
-      certainty(current)
-    })
-  })
-
-  notice_line(
-    if current.visit.has_time_for_leaf() { current.notice } else { :refused(:out_of_time) }
-  )
-  wording.show_threshold(threshold)
-  ui.label(
-    "arrows walk  u undo  Space next leaf  1-4 leaf  Enter recommend  ? help  q quit",
-    style: palette.faint,
-  )
-
+// An open box is drawn over the yard, and takes the keys in its place.
+fn route_keys(edit current: Outing) -> Decision? {
   if current.is_quitting {
     quit_dialog(edit current)
   } else if current.is_deciding {
@@ -160,6 +136,21 @@ fn quit_dialog(edit current: Outing) {
   })
 }
 
+fn show_yard(current: Outing) {
+  title_line(current)
+  ui.row(height: :fixed(yard_map.height + 1), gap: 1, () => {
+    map_column(current)
+    notebook_column(current)
+  })
+
+  notice_line(current)
+  wording.show_threshold(current.exercise.threshold())
+  ui.label(
+    "arrows walk  u undo  Space next leaf  1-4 leaf  Enter recommend  ? help  q quit",
+    style: palette.faint,
+  )
+}
+
 fn title_line(current: Outing) {
   title = "{current.exercise.title}, yard {current.yard_number}"
   time_left = current.visit.time_left
@@ -167,6 +158,29 @@ fn title_line(current: Outing) {
     ui.label(title, style: palette.heading, width: :fixed(yard_map.width))
     ui.label("{clock(time_left)} left", style: palette.strong, width: :fixed(10))
     ui.progress_bar(time_left.seconds(), current.visit.allowance.seconds())
+  })
+}
+
+fn map_column(current: Outing) {
+  threshold = current.exercise.threshold()
+  ui.column(width: :fixed(yard_map.width), () => {
+    ui.canvas(height: :fixed(yard_map.height), (edit frame) => {
+      yard_map.draw_visit(edit frame, current.visit, threshold)
+    })
+
+    heat.show_legend(:aphids, threshold)
+  })
+}
+
+fn notebook_column(current: Outing) {
+  ui.column(width: :fill, () => {
+    plant_at_hand(current)
+    ui.canvas(height: :fixed(leaf_picture.height), (edit frame) => {
+      leaf_picture.draw(edit frame, current.leaf_in_hand())
+    })
+
+    wording.show_counts("Notebook", current.visit.tally())
+    certainty(current)
   })
 }
 
@@ -194,18 +208,27 @@ fn standing_line(hers: Standing) {
   ui.label(hers.title, style: if hers == :enough { palette.good } else { palette.plain })
 }
 
-fn notice_line(notice: Notice) {
+const time_warning = "Time's up. Press Enter to recommend."
+
+fn notice_line(current: Outing) {
+  if current.visit.has_time_for_leaf() {
+    ui.label(notice_text(current.notice))
+  } else {
+    ui.label(time_warning, style: palette.warning)
+  }
+}
+
+fn notice_text(notice: Notice) -> Text {
   match notice {
-    :arrived => ui.label("You're just inside the gate. The clock only runs when you act.")
-    :walked => ui.label("")
-    :took_back_step => ui.label("You took back a step.")
-    :no_step_left => ui.label("There's no step to take back.")
-    :step_kept => ui.label("You can't take back a step that led to a sample.")
-    :turned(sample) => ui.label("Leaf {sample.leaf.number} has {wording.insects(sample.insects)}.")
-    :turned_again(_) => ui.label("You've checked this leaf before. It still counts as one sample.")
-    :no_leaf_left => ui.label("You've turned every leaf that you can reach on this plant.")
-    :refused(:fence) => ui.label("The fence is in the way.")
-    :refused(:out_of_time) =>
-      ui.label("Time's up. Press Enter to recommend.", style: palette.warning)
+    :arrived => "You're just inside the gate. The clock only runs when you act."
+    :walked => ""
+    :took_back_step => "You took back a step."
+    :no_step_left => "There's no step to take back."
+    :step_kept => "You can't take back a step that led to a sample."
+    :turned(sample) => "Leaf {sample.leaf.number} has {wording.insects(sample.insects)}."
+    :turned_again(_) => "You've checked this leaf before. It still counts as one sample."
+    :no_leaf_left => "You've turned every leaf that you can reach on this plant."
+    :refused(:fence) => "The fence is in the way."
+    :refused(:out_of_time) => time_warning
   }
 }
