@@ -1,7 +1,7 @@
 // The card that explains how to tell when she has seen enough. It's given nothing of her visit.
 import extra/term_ui as ui
 import ./palette
-import ./standing { Standing, highest_close_share, lowest_close_share }
+import ./standing { Standing, highest_close_ratio, lowest_close_ratio }
 import ./timing { grace, useful_time }
 import ./wording { clock, coverage_standard }
 
@@ -44,7 +44,7 @@ fn meaning(listed: Standing) -> Text {
   match listed {
     :not_covered => "Your coverage is poor."
     :aphids_close => "Your average plus the margin reaches the threshold, and your average minus the margin doesn't."
-    :ladybugs_close => "Your average reaches the threshold, and you have from {lowest_close_share} to {highest_close_share} aphids per ladybug."
+    :ladybugs_close => "Your average reaches the threshold, and you have from {lowest_close_ratio} to {highest_close_ratio} aphids per ladybug."
     :enough => "You've seen enough. A later leaf can undo that."
   }
 }

@@ -20,10 +20,10 @@ pub fn block_of(plant: Plant) -> Block {
 }
 
 // How many of a sample's leaves came from one block.
-pub data Share { block: Block, leaves: Size }
+pub data BlockCount { block: Block, leaves: Size }
 
 // The blocks that gave the most leaves and the fewest.
-pub data Extremes { most: Share, fewest: Share }
+pub data Extremes { most: BlockCount, fewest: BlockCount }
 
 pub data Coverage {
   // The blocks in which fewer than two plants were sampled.
@@ -57,13 +57,13 @@ pub fn measure(leaves: [Leaf]) -> Coverage {
 
   // Nor is anyone who took over two fifths of her leaves from the quarter that's by the gate.
   claim if result.is_good() { 5 * leaves_near_gate(leaves) <= 2 * leaves.size } by {
-    shares_add_up(leaves)
+    block_counts_add_up(leaves)
   }
 
-  shares = extremes(leaves)
+  found = extremes(leaves)
   Coverage {
     thin_blocks: Block.all.filter(block => not has_two_plants(leaves, block)),
-    imbalance: if shares.most.leaves > 2 * shares.fewest.leaves { shares } else { none },
+    imbalance: if found.most.leaves > 2 * found.fewest.leaves { found } else { none },
     hugs_fence: 2 * leaves.count(leaf => leaf.plant.is_beside_fence()) > leaves.size,
   }
 }
@@ -96,7 +96,7 @@ spec fn leaves_near_gate(leaves: [Leaf]) -> Int {
   leaves.count(leaf => leaf.plant.place < 12 and leaf.plant.row >= 4)
 }
 
-proof fn shares_add_up(leaves: [Leaf]) {
+proof fn block_counts_add_up(leaves: [Leaf]) {
   claim leaves_near_gate(leaves) == leaves_from(leaves, :e) + leaves_from(leaves, :f)
   claim leaves.size - leaves_near_gate(leaves)
     == leaves_from(leaves, :a)
@@ -106,7 +106,7 @@ proof fn shares_add_up(leaves: [Leaf]) {
       + leaves_from(leaves, :g)
       + leaves_from(leaves, :h)
 
-  if leaves.size > 0 { shares_add_up(leaves[..leaves.size - 1]) }
+  if leaves.size > 0 { block_counts_add_up(leaves[..leaves.size - 1]) }
 }
 
 spec fn is_mostly_by_fence(leaves: [Leaf]) -> Bool {
@@ -136,13 +136,13 @@ fn extremes(leaves: [Leaf]) -> Extremes {
     if Int(block) < Int(result.fewest.block) { leaves_from(leaves, block) > result.fewest.leaves }
   }
 
-  shares = Block.all.map(block => Share {
+  counts = Block.all.map(block => BlockCount {
     block,
     leaves: leaves.count(leaf => block_of(leaf.plant) == block),
   })
 
   Extremes {
-    most: shares.max_by(share => share.leaves) else panic("a yard has blocks"),
-    fewest: shares.min_by(share => share.leaves) else panic("a yard has blocks"),
+    most: counts.max_by(counted => counted.leaves) else panic("a yard has blocks"),
+    fewest: counts.min_by(counted => counted.leaves) else panic("a yard has blocks"),
   }
 }

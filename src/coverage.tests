@@ -40,15 +40,17 @@ test "a block may give twice as many leaves as another, and no more" {
   block = each(Block.all)
   expect measure(smallest_good_sample() + more_leaves(block, 2)).is_good()
   expect measure(smallest_good_sample() + more_leaves(block, 3)).imbalance == Extremes {
-    most: Share { block, leaves: 5 },
-    fewest: Share { block: if block == :a { :b } else { :a }, leaves: 2 },
+    most: BlockCount { block, leaves: 5 },
+    fewest: BlockCount { block: if block == :a { :b } else { :a }, leaves: 2 },
   }
 }
 
 test "a tie goes to the earlier letter, whichever block she sampled first" {
   leaves = smallest_good_sample() + more_leaves(:g, 3) + more_leaves(:c, 3) + more_leaves(:a, 1)
-  expect measure(each(leaves, leaves.reversed())).imbalance
-    == Extremes { most: Share { block: :c, leaves: 5 }, fewest: Share { block: :b, leaves: 2 } }
+  expect measure(each(leaves, leaves.reversed())).imbalance == Extremes {
+    most: BlockCount { block: :c, leaves: 5 },
+    fewest: BlockCount { block: :b, leaves: 2 },
+  }
 }
 
 test "half of the leaves may be beside the fence, and no more" {

@@ -31,8 +31,8 @@ table conditions(exercise: Exercise) -> Conditions {
     patch_count: 3,
     patch_radius: 4.5,
     misleading_gate_chance: 0.4,
-    shares_under: (0.65, 0.95),
-    shares_over: (1.05, 1.35),
+    multiples_under: (0.65, 0.95),
+    multiples_over: (1.05, 1.35),
   }
 }
 

@@ -14,10 +14,10 @@ pub data Conditions {
   patch_radius: F64,
   // The chance that the plants by the gate are made unlike the rest of the yard.
   misleading_gate_chance: F64,
-  // The lowest and highest average, as shares of the threshold, of a yard that can wait and of one
-  // that can't. These usually stay well clear of it, so that a careful sample can tell.
-  shares_under: (F64, F64) = (0.45, 0.8),
-  shares_over: (F64, F64) = (1.2, 1.8),
+  // The lowest and highest average, as multiples of the threshold, of a yard that can wait and of
+  // one that can't. These usually stay well clear of it, so that a careful sample can tell.
+  multiples_under: (F64, F64) = (0.45, 0.8),
+  multiples_over: (F64, F64) = (1.2, 1.8),
 }
 
 data Patch { center: Plant, radius: F64, strength: F64 }
@@ -47,18 +47,23 @@ fn totals(
   need: Decision,
   threshold: Threshold,
 ) -> (F64, F64) {
-  (lowest, highest) = if need == :wait { conditions.shares_under } else { conditions.shares_over }
-  aphid_share = between(edit rng, lowest, highest)
+  (lowest, highest) = if need == :wait {
+    conditions.multiples_under
+  } else {
+    conditions.multiples_over
+  }
+
+  aphid_multiple = between(edit rng, lowest, highest)
 
   // Where ladybugs matter, they stay well clear of their threshold.
-  ladybug_share = match need {
+  ladybug_multiple = match need {
     :treat => between(edit rng, 0.15, 0.55)
     :wait => between(edit rng, 0.15, 2.0)
     :come_back => between(edit rng, 1.6, 2.4)
   }
 
-  aphids = aphid_share * F64(threshold.aphids_per_leaf * leaf_count)
-  (aphids, ladybug_share * aphids / F64(threshold.aphids_per_ladybug))
+  aphids = aphid_multiple * F64(threshold.aphids_per_leaf * leaf_count)
+  (aphids, ladybug_multiple * aphids / F64(threshold.aphids_per_ladybug))
 }
 
 // A misleading gate is infested in a yard that could be left, and clean in one that can't.
@@ -107,7 +112,7 @@ fn ladybug_patch(edit rng: Rng, colony: Patch) -> Patch {
   }
 }
 
-// Shares about `total` insects among the leaves, and returns the counts by each leaf's index.
+// Divides about `total` insects among the leaves, and returns the counts by each leaf's index.
 fn scatter(edit rng: Rng, total: F64, patches: [Patch], background: F64) -> List<u16> {
   weights =
     all_leaves().map(leaf => appeal(leaf, patches, background) * between(edit rng, 0.4, 1.6))

@@ -55,10 +55,10 @@ fn draw_insects(edit frame: Frame, sample: Sample) {
 
   aphid_cells = cells[ladybug_cells.size..]
   for rank, (column, line) in aphid_cells {
-    share = (Int(sample.insects.aphids) - rank).ceil_div(aphid_cells.size)
+    dots = (Int(sample.insects.aphids) - rank).ceil_div(aphid_cells.size)
 
     // A leaf with more aphids than fit is drawn full. The count beside it is always exact.
-    frame.put(column, line, aphid_dots[min(share, aphid_dots.size - 1)], aphid_style)
+    frame.put(column, line, aphid_dots[min(dots, aphid_dots.size - 1)], aphid_style)
   }
 }
 

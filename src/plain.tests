@@ -50,17 +50,17 @@ pub fn is_covered(leaves: [Leaf]) -> Bool {
   leaves.count(leaf => leaf.plant.row is 0 | 7 or leaf.plant.place is 0 | 23) <= leaves.size / 2
 }
 
-pub fn Count.ladybug_share(self) -> Text {
+pub fn Count.ladybug_ratio(self) -> Text {
   if @leaves == 0 { return "- ladybugs" }
   if @ladybugs == 0 { return "no ladybugs" }
   if @aphids == 0 { return "ladybugs, and no aphids" }
-  share = (@aphids + @ladybugs - 1) / @ladybugs
-  if share == 1 { "1 ladybug per 1 aphid" } else { "1 ladybug per {share} aphids" }
+  ratio = (@aphids + @ladybugs - 1) / @ladybugs
+  if ratio == 1 { "1 ladybug per 1 aphid" } else { "1 ladybug per {ratio} aphids" }
 }
 
 pub fn Count.summary(self) -> Text {
   if @leaves == 0 { return "nothing, since no leaf was turned" }
-  "{@average()} aphids a leaf, {@ladybug_share()}"
+  "{@average()} aphids a leaf, {@ladybug_ratio()}"
 }
 
 fn plant_count(leaves: [Leaf]) -> Int {
@@ -85,8 +85,8 @@ pub fn standing(yard: Yard, leaves: [Leaf], aphids_per_leaf: Int) -> Text {
   over = 10 * found.aphids / found.leaves - 10 * aphids_per_leaf
   tenths = margin_tenths(leaves, aphids_per_leaf)
   if over + tenths >= 0 and not (over - tenths >= 0) { return "Aphids too close to call" }
-  for share in 16..=25 {
-    if over >= 0 and found.ladybug_share() == "1 ladybug per {share} aphids" {
+  for ratio in 16..=25 {
+    if over >= 0 and found.ladybug_ratio() == "1 ladybug per {ratio} aphids" {
       return "Ladybugs too close to call"
     }
   }

@@ -27,7 +27,7 @@ fn expect_panel(screen: Str, scout: Scout, yard: Yard, limit: Int) {
   found = plain.count(yard, scout.turned)
   expect lines[14].ends_with("Notebook: {found.leaves.with_noun("leaf", "leaves")}")
   expect lines[15].ends_with(" {found.average()} aphids a leaf")
-  expect lines[16].ends_with(" {found.ladybug_share()}")
+  expect lines[16].ends_with(" {found.ladybug_ratio()}")
   expect lines[17].ends_with(plain.margin(scout.turned, limit))
   expect lines[19].starts_with("Time's up") == (scout.seconds < 15)
 }

@@ -1,7 +1,7 @@
 // The screen that follows her recommendation.
 import extra/term_ui as ui
 import ./comparison_view
-import ./coverage { Block, Coverage, Share }
+import ./coverage { Block, BlockCount, Coverage }
 import ./heat
 import ./lesson
 import ./margin { Margin }
@@ -20,14 +20,14 @@ pub fn show(edit shown: Review) {
 
   // Both pages state the threshold of her exercise, and the map is marked by it.
   spec hers = (old shown).exercise.threshold()
-  claim before answer(_, stated) { stated == hers }
+  claim before answer_finding(_, stated) { stated == hers }
   claim before heat.show_legend(_, stated) { stated == hers }
   claim before heat.of(_, _, used) { used == hers }
 
   // The lesson and the finding on timing are both given what was judged.
   spec judged = (old shown).verdict
   claim before lesson.of(taught) { taught == judged }
-  claim before stopping(stopped, measured, reached) {
+  claim before timing_finding(stopped, measured, reached) {
     stopped == judged.timing and measured == judged.margin and reached == judged.standing
   }
 
@@ -52,12 +52,12 @@ table page_keys(page: Page) -> Str {
 fn findings(shown: Review) {
   judged = shown.verdict
   ui.column(gap: 1, () => {
-    answer(judged, shown.exercise.threshold())
+    answer_finding(judged, shown.exercise.threshold())
 
     // With all three faults in her coverage, there's no room for a gap between these.
     ui.column(() => {
-      spread(judged.found.coverage)
-      stopping(judged.timing, judged.margin, judged.standing)
+      coverage_finding(judged.found.coverage)
+      timing_finding(judged.timing, judged.margin, judged.standing)
     })
 
     ui.text(lesson.of(judged).message)
@@ -73,7 +73,7 @@ fn finding(topic: Str, outcome: Str, is_good: Bool, details: [Text]) {
   })
 }
 
-fn answer(judged: Verdict, threshold: Threshold) {
+fn answer_finding(judged: Verdict, threshold: Threshold) {
   said = "You said {judged.decision.title}"
   needed = judged.needed.title
   outcome = if judged.is_right() { "right" } else { "wrong" }
@@ -89,7 +89,7 @@ fn answer(judged: Verdict, threshold: Threshold) {
   ])
 }
 
-fn spread(measured: Coverage) {
+fn coverage_finding(measured: Coverage) {
   var details = List<Text>()
   if measured.is_good() { details.push("You sampled every block, and leaned on none.") }
   if not measured.thin_blocks.is_empty() {
@@ -97,9 +97,8 @@ fn spread(measured: Coverage) {
   }
 
   if measured.imbalance is some(named) {
-    details.push(
-      "Your leaves were uneven: {share_text(named.most)}, and {share_text(named.fewest)}."
-    )
+    (most, fewest) = (block_count_text(named.most), block_count_text(named.fewest))
+    details.push("Your leaves were uneven: {most}, and {fewest}.")
   }
 
   if measured.hugs_fence {
@@ -109,7 +108,7 @@ fn spread(measured: Coverage) {
   finding("Coverage", if measured.is_good() { "good" } else { "poor" }, measured.is_good(), details)
 }
 
-fn stopping(stopped: Timing, measured: Margin?, reached: Standing) {
+fn timing_finding(stopped: Timing, measured: Margin?, reached: Standing) {
   (outcome, reason): (Str, Text) = match stopped {
     :late(leaf, overrun) =>
       ("late", "You had seen enough at leaf {leaf}, and went on for {clock(overrun)}.")
@@ -124,7 +123,9 @@ fn stopping(stopped: Timing, measured: Margin?, reached: Standing) {
   ])
 }
 
-fn share_text(share: Share) -> Text { "{share.leaves} from block {share.block.letter()}" }
+fn block_count_text(counted: BlockCount) -> Text {
+  "{counted.leaves} from block {counted.block.letter()}"
+}
 
 fn block_names(blocks: [Block]) -> Text {
   if blocks.size == Block.all.size { return "every block" }

@@ -7,8 +7,8 @@ import ./threshold { Threshold }
 import ./visit { Sample }
 
 // With this many aphids per ladybug, or any number between, she can't tell Treat from Return.
-pub const lowest_close_share = 16
-pub const highest_close_share = 25
+pub const lowest_close_ratio = 16
+pub const highest_close_ratio = 25
 
 pub table Standing | title: Str {
   not_covered      | "Not covered yet"
@@ -54,7 +54,7 @@ fn of_covered(found: Tally, margin_tenths: Int, threshold: Threshold) -> Standin
   average = found.average_tenths() else panic("good coverage takes leaves")
   line = 10 * threshold.aphids_per_leaf
   if average - margin_tenths < line <= average + margin_tenths { return :aphids_close }
-  is_share_close =
-    found.aphids_per_ladybug() is some(share) and lowest_close_share <= share <= highest_close_share
-  if average >= line and is_share_close { :ladybugs_close } else { :enough }
+  is_ratio_close =
+    found.aphids_per_ladybug() is some(ratio) and lowest_close_ratio <= ratio <= highest_close_ratio
+  if average >= line and is_ratio_close { :ladybugs_close } else { :enough }
 }

@@ -28,7 +28,7 @@ pub fn Tally.average_tenths(self) -> Int? {
 // are never shown as enough.
 pub fn Tally.aphids_per_ladybug(self) -> Int? {
   claim (result is none) == (@ladybugs == 0)
-  claim if result is some(share) { (share - 1) * @ladybugs < @aphids <= share * @ladybugs }
+  claim if result is some(ratio) { (ratio - 1) * @ladybugs < @aphids <= ratio * @ladybugs }
 
   if @ladybugs == 0 { none } else { @aphids.ceil_div(@ladybugs) }
 }

@@ -42,7 +42,7 @@ pub proof fn rounding_agrees(threshold: Threshold, tally: Tally) {
 
   claim if threshold.decide(tally) is some(decision) and decision != :wait {
     (decision == :come_back)
-      == (tally.aphids_per_ladybug() is some(share) and share <= threshold.aphids_per_ladybug)
+      == (tally.aphids_per_ladybug() is some(ratio) and ratio <= threshold.aphids_per_ladybug)
   }
 }
 

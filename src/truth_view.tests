@@ -107,7 +107,7 @@ test "each route highlights just the plants that it sampled, and has its own cou
     ] {
       expect lines[top].ends_with("{title}: {counted.leaves} leaves")
       expect lines[top + 1].ends_with(" {counted.average()} aphids a leaf")
-      expect lines[top + 2].ends_with(" {counted.ladybug_share()}")
+      expect lines[top + 2].ends_with(" {counted.ladybug_ratio()}")
     }
 
     _ = press(edit state, down)

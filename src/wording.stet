@@ -29,16 +29,16 @@ pub fn margin_line(measured: Margin?) -> Text {
   "Margin {decimal(found.tenths)}, from {found.plants.with_noun("plant", "plants")}"
 }
 
-pub fn ladybug_share(counted: Tally) -> Text {
+pub fn ladybug_ratio(counted: Tally) -> Text {
   if counted.leaves == 0 { return "- ladybugs" }
-  share = counted.aphids_per_ladybug() else return "no ladybugs"
-  if share == 0 { return "ladybugs, and no aphids" }
-  "1 ladybug per {share.with_noun("aphid", "aphids")}"
+  ratio = counted.aphids_per_ladybug() else return "no ladybugs"
+  if ratio == 0 { return "ladybugs, and no aphids" }
+  "1 ladybug per {ratio.with_noun("aphid", "aphids")}"
 }
 
 pub fn summary(counted: Tally) -> Text {
   if counted.leaves == 0 { return "nothing, since no leaf was turned" }
-  "{average(counted)} aphids a leaf, {ladybug_share(counted)}"
+  "{average(counted)} aphids a leaf, {ladybug_ratio(counted)}"
 }
 
 pub fn reason_for(decision: Decision, threshold: Threshold) -> Text {
@@ -55,7 +55,7 @@ pub fn show_counts(title: Str, counted: Tally) {
   ui.column(() => {
     ui.label("{title}: {counted.leaves.with_noun("leaf", "leaves")}", style: palette.strong)
     ui.label("{average(counted)} aphids a leaf")
-    ui.label(ladybug_share(counted))
+    ui.label(ladybug_ratio(counted))
   })
 }
 
@@ -74,5 +74,5 @@ pub fn show_threshold(threshold: Threshold) {
 expect clock(10m + 5s) == "10:05"
 expect insects(Insects { aphids: 0, ladybugs: 1 }) == "0 aphids, 1 ladybug"
 expect average(Tally { leaves: 3, aphids: 2, ladybugs: 0 }) == "0.6"
-expect ladybug_share(Tally { leaves: 1, aphids: 41, ladybugs: 2 }) == "1 ladybug per 21 aphids"
-expect ladybug_share(Tally { leaves: 1, aphids: 0, ladybugs: 2 }) == "ladybugs, and no aphids"
+expect ladybug_ratio(Tally { leaves: 1, aphids: 41, ladybugs: 2 }) == "1 ladybug per 21 aphids"
+expect ladybug_ratio(Tally { leaves: 1, aphids: 0, ladybugs: 2 }) == "ladybugs, and no aphids"
