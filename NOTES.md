@@ -24,7 +24,6 @@
 These are the ones that neither SPEC.md nor README.md gives.
 
 ### Yards
-- A yard has 8 rows of 24 plants, with 4 leaves in reach on each. The gate is at the southwest corner.
 - Each new yard has the next number, and 0 follows 4294967295, the last that `--yard` accepts. Yards
   with one number differ from exercise to exercise.
 - "Close call" has 25 minutes and a threshold of 8, and its yards are about 5% to 35% under or over
@@ -34,7 +33,6 @@ These are the ones that neither SPEC.md nor README.md gives.
   about 60% to 75%.
 
 ### Walking and sampling
-- Only her actions spend the clock, so thinking is free. A second look at a leaf takes 15 seconds again.
 - u costs no time, and puts down the leaf in her hand, as a move does, even if it takes nothing back.
   A move that was refused isn't a step. A leaf that was refused doesn't stop u, and nor does a second
   look, whose 15 seconds stay spent, as after `1lh1u`. If u takes nothing back, she's told "You can't
@@ -44,7 +42,7 @@ These are the ones that neither SPEC.md nor README.md gives.
   Nothing is recommended for her.
 
 ### Her sample
-- Her estimate is the average of her leaves. She doesn't type one. Walking past a plant doesn't sample it.
+- Her notebook's average is her estimate. She doesn't type one. Walking past a plant doesn't sample it.
 - Averages are rounded down to a tenth, and aphids per ladybug are rounded up.
 - Her standing is the first that applies, by the rounded numbers that she sees: "Not covered yet" with
   poor coverage; "Aphids too close to call" if her average plus the margin reaches the threshold, and
@@ -55,13 +53,8 @@ These are the ones that neither SPEC.md nor README.md gives.
   With no leaf, her notebook and her counts beside the true map say "- aphids a leaf" and "- ladybugs".
 
 ### The review
-- Wait is right under the threshold. At or over it, Return is right with enough ladybugs, and Treat
-  without. One ladybug per 20 aphids is enough. Return never means "I'm not sure".
 - The finding on uneven leaves names the block that gave most, and then the one that gave fewest, even
   if that's 0. It isn't shown if she turned no leaf.
-- Her timing is the first that applies: late if she spent over three minutes after the leaf with which
-  she had first seen enough; good if she has seen enough as she recommends; early with three minutes or
-  more left; or else "ran out".
 - The three minutes before she's late keep running even if a later leaf undoes her having seen enough,
   since she could have stopped. Leaves are numbered as the notebook counts them, so a second look
   spends time, but has no number and doesn't start the three minutes again.

@@ -1,5 +1,6 @@
 // The findings on her answer and her coverage, and then the page as a whole. Its other parts are
 // tested in timing.tests, lesson.tests and comparison_view.tests.
+import ./app { App }
 import ./screens {
   answers, app_in, app_with, bunched_walk, chasing_walk, enter, findings_after, lap, lopsided_walk,
   press, started,
@@ -140,6 +141,35 @@ test "plants bunched where blocks meet pass for good coverage, however far off t
 }
 
 // The whole page
+
+test "the first visit in README.md gives the review that's shown there" {
+  var state = App.new(5)
+  expect press(edit state, enter + lap).contains("Ladybugs too close to call")
+  expect press(edit state, "kl1").contains("Enough to decide")
+  expect press(edit state, "{enter}t").lines()[..21] == [
+    "Review of First walk, yard 5",
+    "Answer: right   You said Treat, as the threshold does.",
+    "                Threshold: 8 aphids a leaf, 1 ladybug per 20 aphids",
+    "                The yard:  12.3 aphids a leaf, 1 ladybug per 41 aphids",
+    "                You found: 11.8 aphids a leaf, 1 ladybug per 26 aphids",
+    "",
+    "Coverage: good  You sampled every block, and leaned on none.",
+    "Timing: good    You had seen enough, and stopped with 9:17 left.",
+    "                Margin 2.0, from 17 plants. Enough to decide.",
+    "",
+    "That's good scouting: you covered the yard, and followed your sample.",
+    "",
+    "Route       Leaves  Aphids a leaf (│ is 8)   Points to  Coverage   Reliability",
+    "The truth      768  12.3 ■■■■■■│■■■          Treat",
+    "Your walk       17  11.8 ■■■■■■│■■           ✓ Treat    ✓ good      100 of 100",
+    "By the gate     65   2.3 ■     │             ✗ Wait     ✗ poor        0 of 100",
+    "Fence line      49   6.2 ■■■■  │             ✗ Wait     ✗ poor       70 of 100",
+    "Diagonal        60   9.4 ■■■■■■│■            ✓ Treat    ✗ poor       69 of 100",
+    "Two rows        55  15.3 ■■■■■■│■■■■■        ✓ Treat    ✓ good       95 of 100",
+    "Zigzag (W)      49  12.2 ■■■■■■│■■■          ✓ Treat    ✓ good       89 of 100",
+    "Reliability is how often the same leaves point the right way in other yards.",
+  ]
+}
 
 test "the longest review fits on the screen" {
   var state = app_with(9, 0)
